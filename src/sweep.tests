@@ -1,0 +1,56 @@
+import random
+import ./backtracking
+
+fn pair(kite: (Int, Int), flyer: (Int, Int)) -> Pair {
+  Pair { kite: Cell { row: kite.0, column: kite.1 }, flyer: Cell { row: flyer.0, column: flyer.1 } }
+}
+
+// These are the published numbers of self-avoiding paths across a grid, OEIS A007764.
+test "one pair in opposite corners has the known number of routings" {
+  known: List<i128> = [
+    2, 12, 184, 8_512, 1_262_816, 575_780_564, 789_360_053_252, 3_266_598_486_981_642,
+    41_044_208_702_632_496_804,
+  ]
+
+  for index, expected in known {
+    last = index + 1
+    expect count_routings(last + 1, [pair((0, 0), (last, last))]) == expected
+    expect count_routings(last + 1, [pair((last, 0), (0, last))]) == expected
+  }
+}
+
+test "pairs that would have to cross have no routing" {
+  expect count_routings(3, [pair((0, 1), (2, 1)), pair((1, 0), (1, 2))]) == 0
+}
+
+test "routings that leave cells empty are counted" {
+  // Both strings go straight, or one of them bends into the middle row in one of three ways.
+  expect count_routings(3, [pair((0, 0), (0, 2)), pair((2, 0), (2, 2))]) == 7
+}
+
+test "loops that belong to no pair aren't counted" { expect count_routings(6, []) == 1 }
+
+test "the most pairs on the largest grid" {
+  // Nine strings run from the top to the bottom, and the last column is spare.
+  columns = List.filled_by(max_pairs, column => pair((0, column), (9, column)))
+  rows = List.filled_by(max_pairs, row => pair((row, 0), (row, 9)))
+  expect count_routings(10, columns) > 1
+  expect count_routings(10, columns) == count_routings(10, rows)
+}
+
+test "agrees with backtracking on scattered pairs" {
+  side = each(3..=5)
+  pair_count = each(1..=4)
+  var rng = random.new(10 * side + pair_count), solvable = 0
+  var cells = List.filled_by(side * side, at => (at / side, at % side))
+  for _ in 0..150 {
+    rng.shuffle(edit cells)
+    pairs = List.filled_by(pair_count, index => pair(cells[2 * index], cells[2 * index + 1]))
+    expected = backtracking.count_routings(side, pairs)
+    expect count_routings(side, pairs) == expected
+    if expected > 0 { solvable += 1 }
+  }
+
+  // Agreeing that nothing can be solved would show very little.
+  expect solvable > 0
+}
