@@ -1,5 +1,6 @@
 import random
 import ./backtracking
+import ./weave
 
 fn pair(kite: (Int, Int), flyer: (Int, Int)) -> Pair {
   Pair { kite: Cell { row: kite.0, column: kite.1 }, flyer: Cell { row: flyer.0, column: flyer.1 } }
@@ -53,4 +54,20 @@ test "agrees with backtracking on scattered pairs" {
 
   // Agreeing that nothing can be solved would show very little.
   expect solvable > 0
+}
+
+// Woven pairs are the ones that the maker asks about. They always have a routing, and often more.
+test "agrees with backtracking on woven pairs" {
+  set_time_limit(120s)
+  (side, pair_count) = each((5, 3), (5, 4), (6, 4), (6, 5))
+  var rng = random.new(10 * side + pair_count), ambiguous = 0
+  for _ in 0..40 {
+    strings = weave.weave(side, pair_count, edit rng) else continue
+    pairs = strings.map(string => Pair { kite: string[0], flyer: string[string.size - 1] })
+    expected = backtracking.count_routings(side, pairs)
+    expect expected >= 1 and count_routings(side, pairs) == expected
+    if expected > 1 { ambiguous += 1 }
+  }
+
+  expect ambiguous > 0
 }
