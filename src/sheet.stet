@@ -1,0 +1,49 @@
+// Lays a puzzle out as an A5 page of SVG, at five units to the millimeter.
+import markup
+import ./board
+import ./figures
+import ./puzzle { Puzzle }
+
+const board_width = 600
+
+pub fn draw(puzzle: Puzzle, seed: Int) -> Text {
+  page: Html = """
+    <svg xmlns="http://www.w3.org/2000/svg" width="148mm" height="210mm" viewBox="0 0 740 1050" font-family="'Trebuchet MS', Helvetica, Arial, sans-serif" fill="#23324a">
+    <title>Untangle the Kite Strings</title>
+    {scenery()}
+    <text x="370" y="98" font-size="42" font-weight="bold" text-anchor="middle">Untangle the Kite Strings</text>
+    <text x="370" y="128" font-size="16" text-anchor="middle">Join each kite to its flyer with a string that goes up, down, left and right.</text>
+    <text x="370" y="149" font-size="16" text-anchor="middle">Strings never cross, and every square holds exactly one.</text>
+    <g id="puzzle" transform="translate(70 168)">{board.unsolved(puzzle, board_width)}</g>
+    <text x="70" y="1022" font-size="13">{puzzle.side} × {puzzle.side}, seed {seed}</text>
+    </svg>
+    """
+
+  page.xml() + "\n"
+}
+
+// Draws the sky, the hills and a line of bunting.
+fn scenery() -> Html {
+  var flags: Html = ""
+  for index in 0..19 {
+    color = figures.Design.all[index % figures.Design.all.size].color
+    x = 28 + 38 * index
+
+    // The flags follow the parabola that their line hangs in.
+    y = 30 - (x - 370) * (x - 370) * 26 / (370 * 370)
+    flags.add("""
+      <path transform="translate({x} {y}) rotate({9 - index})" d="M-13 0H13L0 25Z" fill="{color}"/>
+      """)
+  }
+
+  """
+    <rect width="740" height="1050" fill="#e6f3fc"/>
+    <g fill="none" stroke="#fff" stroke-width="34" stroke-linecap="round">
+    <path d="M-10 250H90M18 230H44M650 420H750M690 400H722M-10 610H80M6 590H30M660 700H720M680 682H696"/>
+    </g>
+    <path d="M0 905Q150 850 370 900T740 880V1050H0Z" fill="#d9edc6"/>
+    <path d="M0 975Q220 1010 440 975T740 960V1050H0Z" fill="#c5e2ab"/>
+    {flags}
+    <path d="M0 4Q370 56 740 4" fill="none" stroke="#23324a" stroke-width="1.5"/>
+    """
+}
