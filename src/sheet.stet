@@ -2,6 +2,7 @@
 import markup
 import ./board
 import ./figures
+import ./grade { Grade }
 import ./puzzle { Puzzle }
 
 const board_width = 600
@@ -15,11 +16,55 @@ pub fn draw(puzzle: Puzzle, seed: Int) -> Text {
     <text x="370" y="128" font-size="16" text-anchor="middle">Join each kite to its flyer with a string that goes up, down, left and right.</text>
     <text x="370" y="149" font-size="16" text-anchor="middle">Strings never cross, and every square holds exactly one.</text>
     <g id="puzzle" transform="translate(70 168)">{board.unsolved(puzzle, board_width)}</g>
+    <g id="legend" transform="translate(70 780)">{legend(puzzle.answer.size)}</g>
+    <g id="grade" transform="translate(70 915)">{grade_sign(puzzle)}</g>
     <text x="70" y="1022" font-size="13">{puzzle.side} × {puzzle.side}, seed {seed}</text>
     </svg>
     """
 
   page.xml() + "\n"
+}
+
+// Lists who flies which kite, five to a row.
+fn legend(pair_count: Size) -> Html {
+  var entries: Html = ""
+  for index in 0..pair_count {
+    design = figures.for_pair(index)
+    entries.add("""
+      <g transform="translate({index % 5 * 124} {index / 5 * 44})">
+      <g transform="translate(18 20) scale(.42)">{figures.kite(design)}</g>
+      <text x="43" y="16" font-size="14" font-weight="bold">{design.flyer}’s</text>
+      <text x="43" y="32" font-size="14">{design.name}</text>
+      </g>
+      """)
+  }
+
+  entries
+}
+
+// Draws the grade as a windsock, which flies higher and has more stripes filled in a stronger wind.
+fn grade_sign(puzzle: Puzzle) -> Html {
+  level = grade.of(puzzle)
+  var stripes: Html = ""
+  for index in 0..Grade.all.size {
+    fill = if index <= Int(level) { "#ee5a24" } else { "#fff" }
+    (left, radius) = (10 + 17 * index, 14 - 2 * index)
+    stripes.add("""
+      <path d="M{left} {-radius}l17 2V{radius - 2}l-17 2Z" fill="{fill}"/>
+      """)
+  }
+
+  droop = 14 * (Grade.all.size - 1 - Int(level))
+  detours = grade.total_detours(puzzle).with_noun("detour", "detours")
+  """
+    <g stroke="#23324a" stroke-width="1.5" stroke-linejoin="round" stroke-linecap="round">
+    <path d="M4 8V76" stroke-width="3.5"/>
+    <g transform="translate(4 12) rotate({droop})"><path d="M10-14L0 0L10 14" fill="none"/>{stripes}</g>
+    </g>
+    <text x="100" y="26" font-size="28" font-weight="bold">{level.title}</text>
+    <text x="100" y="49" font-size="15">Grade {Int(level) + 1} of {Grade.all.size}: the strings take {detours}.</text>
+    <text x="100" y="68" font-size="13">A detour is a step away from the flyer.</text>
+    """
 }
 
 // Draws the sky, the hills and a line of bunting.

@@ -1,0 +1,23 @@
+import ./maker
+import ./samples
+
+test "the legend lists the puzzle's pairs and no others" {
+  page = draw(samples.arch(), 0)
+  for word in "Ada’s diamond Ben’s box Cleo’s carp Dev’s delta Eve’s butterfly".words() {
+    expect page.count(">{word}<") == 1
+  }
+
+  expect page.count("’s<") == 5
+}
+
+test "the sheet gives the grade, the detours, the size and the seed" {
+  page = draw(samples.arch(), 42)
+  expect page.contains(">Calm<") and page.contains("Grade 1 of 4: the strings take 3 detours.")
+  expect page.contains(">5 × 5, seed 42<")
+}
+
+test "the windsock fills a stripe for each grade" {
+  (level, stripes) = each((Grade.calm, 1), (Grade.breezy, 2), (Grade.gusty, 3), (Grade.stormy, 4))
+  sign = grade_sign(maker.make(level.usual, level, 1))
+  expect sign.text().count("#ee5a24") == stripes and sign.text().contains(">{level.title}<")
+}
