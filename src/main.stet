@@ -1,4 +1,4 @@
-// kites [--grade GRADE] [--size N] [--seed N] [-o FILE]
+// kites [--grade GRADE] [--size N] [--seed N] [--answer PLACE] [-o FILE]
 import cli
 import io
 import ./grade { Grade }
@@ -8,14 +8,19 @@ import ./sheet
 
 // Makes a puzzle in which each kite has to be joined to its flyer, and draws it as SVG.
 data Options {
-  grade: Grade?,    // how winding the strings are
-  size: GridSize?,  // squares along each side
-  seed: Int?,       // repeat the puzzle that has this seed
-  out: cli.File?,   // save the SVG here instead of printing it
+  grade: Grade?,                        // how winding the strings are
+  size: GridSize?,                      // squares along each side
+  seed: Int?,                           // repeat the puzzle that has this seed
+  answer: sheet.AnswerPlace = :corner,  // where to show the answer
+  out: cli.File?,                       // save the SVG here instead of printing it
 }
 
 Options is cli.Cli {
-  grade as "-g --grade", size as "-n --size", seed as "-s --seed", out as "-o --out"
+  grade as "-g --grade",
+  size as "-n --size",
+  seed as "-s --seed",
+  answer as "-a --answer",
+  out as "-o --out"
 }
 
 type GridSize = Int where 5 <= it <= 10
@@ -51,7 +56,7 @@ fn main() -> u8 {
 
   // The seed is printed on the sheet, so a random one is short enough to type.
   seed = options.seed else Random.below(1_000_000)
-  svg = sheet.draw(maker.make(side, level, seed), seed)
+  svg = sheet.draw(maker.make(side, level, seed), seed, options.answer)
   io.save_or_print(options.out?.path(), add => add(svg)) catch e {
     return io.report(1, "kites: {e}")
   }

@@ -6,9 +6,17 @@ fn with_tool(scene: fn()) {
 }
 
 test "it prints the puzzle that the seed makes" with scenarios {
-  expected = sheet.draw(maker.make(7, :breezy, 3), 3)
+  expected = sheet.draw(maker.make(7, :breezy, 3), 3, :corner)
   with_tool(() => {
     expect run_command("--seed 3") == CommandResult { stdout: expected }
+  })
+}
+
+test "--answer changes the drawing and not the puzzle" with scenarios {
+  place = each(sheet.AnswerPlace.all)
+  expected = sheet.draw(maker.make(5, :calm, 3), 3, place)
+  with_tool(() => {
+    expect run_command("-n 5 -s 3 --answer {place}") == CommandResult { stdout: expected }
   })
 }
 

@@ -6,8 +6,21 @@ import ./grade { Grade }
 import ./puzzle { Puzzle }
 
 const board_width = 600
+const key_width = 150
 
-pub fn draw(puzzle: Puzzle, seed: Int) -> Text {
+// Where the sheet shows the answer.
+pub type AnswerPlace =
+  | corner  // small and upside down, below the puzzle
+  | hidden  // nowhere
+  | full    // on the puzzle's own grid
+
+pub fn draw(puzzle: Puzzle, seed: Int, answer: AnswerPlace) -> Text {
+  (main_grid, corner): (Html, Html) = match answer {
+    :corner => (board.unsolved(puzzle, board_width), corner_key(puzzle))
+    :hidden => (board.unsolved(puzzle, board_width), "")
+    :full => (board.solved(puzzle, board_width), "")
+  }
+
   page: Html = """
     <svg xmlns="http://www.w3.org/2000/svg" width="148mm" height="210mm" viewBox="0 0 740 1050" font-family="'Trebuchet MS', Helvetica, Arial, sans-serif" fill="#23324a">
     <title>Untangle the Kite Strings</title>
@@ -15,14 +28,24 @@ pub fn draw(puzzle: Puzzle, seed: Int) -> Text {
     <text x="370" y="98" font-size="42" font-weight="bold" text-anchor="middle">Untangle the Kite Strings</text>
     <text x="370" y="128" font-size="16" text-anchor="middle">Join each kite to its flyer with a string that goes up, down, left and right.</text>
     <text x="370" y="149" font-size="16" text-anchor="middle">Strings never cross, and every square holds exactly one.</text>
-    <g id="puzzle" transform="translate(70 168)">{board.unsolved(puzzle, board_width)}</g>
+    <g id="puzzle" transform="translate(70 168)">{main_grid}</g>
     <g id="legend" transform="translate(70 780)">{legend(puzzle.answer.size)}</g>
     <g id="grade" transform="translate(70 915)">{grade_sign(puzzle)}</g>
+    {corner}
     <text x="70" y="1022" font-size="13">{puzzle.side} × {puzzle.side}, seed {seed}</text>
     </svg>
     """
 
   page.xml() + "\n"
+}
+
+fn corner_key(puzzle: Puzzle) -> Html {
+  """
+    <g id="answer" transform="translate(670 1024) rotate(180)">
+    {board.answer_key(puzzle, key_width)}
+    <text x="{key_width + 8}" y="12" font-size="13">Answer key</text>
+    </g>
+    """
 }
 
 // Lists who flies which kite, five to a row.

@@ -2,7 +2,7 @@ import ./maker
 import ./samples
 
 test "the legend lists the puzzle's pairs and no others" {
-  page = draw(samples.arch(), 0)
+  page = draw(samples.arch(), 0, :corner)
   for word in "Ada’s diamond Ben’s box Cleo’s carp Dev’s delta Eve’s butterfly".words() {
     expect page.count(">{word}<") == 1
   }
@@ -11,7 +11,7 @@ test "the legend lists the puzzle's pairs and no others" {
 }
 
 test "the sheet gives the grade, the detours, the size and the seed" {
-  page = draw(samples.arch(), 42)
+  page = draw(samples.arch(), 42, :corner)
   expect page.contains(">Calm<") and page.contains("Grade 1 of 4: the strings take 3 detours.")
   expect page.contains(">5 × 5, seed 42<")
 }
@@ -20,4 +20,12 @@ test "the windsock fills a stripe for each grade" {
   (level, stripes) = each((Grade.calm, 1), (Grade.breezy, 2), (Grade.gusty, 3), (Grade.stormy, 4))
   sign = grade_sign(maker.make(level.usual, level, 1))
   expect sign.text().count("#ee5a24") == stripes and sign.text().contains(">{level.title}<")
+}
+
+test "the answer appears only where it's asked for" {
+  (place, strings, keys) =
+    each((AnswerPlace.corner, 5, 1), (AnswerPlace.hidden, 0, 0), (AnswerPlace.full, 5, 0))
+
+  page = draw(samples.arch(), 0, place)
+  expect page.count("<polyline") == strings and page.count("Answer key") == keys
 }
