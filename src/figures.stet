@@ -47,8 +47,8 @@ pub fn flyer(design: Design) -> Html {
 // Draws the pair's letter on a white disc.
 fn badge(design: Design, y: Int) -> Html {
   """
-    <circle cy="{y}" r="12" fill="#fff" stroke="none"/>
-    <text y="{y + 7}" font-size="19" font-weight="bold" text-anchor="middle" fill="#23324a" stroke="none">{design.letter()}</text>
+    <circle cy="{y}" r="13.5" fill="#fff" stroke="none"/>
+    <text y="{y + 8}" font-size="22" font-weight="bold" text-anchor="middle" fill="#23324a" stroke="none">{design.letter()}</text>
     """
 }
 

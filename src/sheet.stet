@@ -90,8 +90,15 @@ fn grade_sign(puzzle: Puzzle) -> Html {
     """
 }
 
-// Draws the sky, the hills and a line of bunting.
+// Draws the sky, the clouds, the hills and a line of bunting.
 fn scenery() -> Html {
+  var clouds: Html = ""
+  for (x, y) in [(8, 250), (680, 160), (684, 440), (4, 590), (680, 700)] {
+    clouds.add("""
+      <path d="M{x} {y}a10 10 0 0 1 5-19a15 15 0 0 1 28-4a12 12 0 0 1 8 23Z" fill="#fff"/>
+      """)
+  }
+
   var flags: Html = ""
   for index in 0..19 {
     color = figures.Design.all[index % figures.Design.all.size].color
@@ -106,9 +113,7 @@ fn scenery() -> Html {
 
   """
     <rect width="740" height="1050" fill="#e6f3fc"/>
-    <g fill="none" stroke="#fff" stroke-width="34" stroke-linecap="round">
-    <path d="M-10 250H90M18 230H44M650 420H750M690 400H722M-10 610H80M6 590H30M660 700H720M680 682H696"/>
-    </g>
+    {clouds}
     <path d="M0 905Q150 850 370 900T740 880V1050H0Z" fill="#d9edc6"/>
     <path d="M0 975Q220 1010 440 975T740 960V1050H0Z" fill="#c5e2ab"/>
     {flags}
