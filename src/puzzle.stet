@@ -16,7 +16,7 @@ pub type Puzzle { pub readonly side: Side, pub readonly answer: List<KiteString>
 
   // Each string stays on the grid, and goes from its kite to its flyer without a jump.
   claim every string in @answer {
-    every cell in string { cell.is_inside(@side) }
+    every cell in string { cell.row < @side and cell.column < @side }
   }
   claim every string in @answer {
     every i in 1..string.size { are_neighbors(string[i - 1], string[i]) }
@@ -28,7 +28,9 @@ pub type Puzzle { pub readonly side: Side, pub readonly answer: List<KiteString>
   }
 
   // No kite starts on or next to its own flyer.
-  claim every string in @answer { grid.distance(string[0], string[string.size - 1]) >= 2 }
+  claim every string in @answer {
+    string[0] != string[string.size - 1] and not are_neighbors(string[0], string[string.size - 1])
+  }
 
   // The sweep finds no other routing.
   claim sweep.count_routings(@side, pairs_of(@answer)) == 1
