@@ -29,3 +29,12 @@ test "the answer appears only where it's asked for" {
   page = draw(samples.arch(), 0, place)
   expect page.count("<polyline") == strings and page.count("Answer key") == keys
 }
+
+const approved_sheet: [u8] = embed "golden/stormy.svg"
+
+// Only a person can tell that the carp looks like a carp, and this sheet has every figure. After a
+// change to the drawing, save it again with `--size 10 --seed 1`, and look at it.
+test "the largest sheet is the one that was looked at" {
+  set_time_limit(120s)
+  expect draw(maker.make(10, :stormy, 1), 1, :corner).lines() == approved_sheet.utf8_lossy().lines()
+}
