@@ -32,9 +32,30 @@ pub proof fn more_detours_are_never_easier(fewer: Size, more: Size) {
   claim Int(for_detours(fewer)) <= Int(for_detours(more))
 }
 
-pub fn of(puzzle: Puzzle) -> Grade { for_detours(total_detours(puzzle)) }
+// How many more steps the strings take than they would if each went the direct way.
+pub spec fn extra_steps(strings: [KiteString]) -> Int {
+  strings.sum(string => string.size - 1 - distance(string[0], string[string.size - 1]))
+}
 
-pub fn total_detours(puzzle: Puzzle) -> Size { puzzle.answer.sum(string => detours(string)) }
+pub fn of(puzzle: Puzzle) -> Grade {
+  // The limits are those that README.md gives, and not read from the table.
+  spec needed = extra_steps(puzzle.answer) / 2
+  claim match result {
+    :calm => needed <= 4
+    :breezy => 5 <= needed <= 9
+    :gusty => 10 <= needed <= 15
+    :stormy => 16 <= needed
+  }
+
+  for_detours(total_detours(puzzle))
+}
+
+pub fn total_detours(puzzle: Puzzle) -> Size {
+  // Every string's detours count, and each takes two extra steps.
+  claim 2 * result == extra_steps(puzzle.answer)
+
+  puzzle.answer.sum(string => detours(string))
+}
 
 pub fn detours(string: KiteString) -> Size {
   require every i in 1..string.size { are_neighbors(string[i - 1], string[i]) }

@@ -13,7 +13,12 @@ pub data Cell { row: Coordinate, column: Coordinate }
 pub data Pair { kite: Cell, flyer: Cell }
 
 // Returns the fewest steps between two cells, where a step crosses one side of a cell.
-pub fn distance(a: Cell, b: Cell) -> Int { (a.row - b.row).abs() + (a.column - b.column).abs() }
+pub fn distance(a: Cell, b: Cell) -> Int {
+  claim result
+    == max(a.row, b.row) - min(a.row, b.row) + max(a.column, b.column) - min(a.column, b.column)
+
+  (a.row - b.row).abs() + (a.column - b.column).abs()
+}
 
 pub fn are_neighbors(a: Cell, b: Cell) -> Bool {
   // Neighbors share a side. Cells that only meet at a corner don't count.

@@ -10,6 +10,11 @@ pub fn make(side: Side, wanted: Grade, seed: Int) -> Puzzle {
   // A grade can be rare or impossible in other sizes, and the search might never end.
   require wanted.comes_in(side)
   claim result.side == side and grade.of(result) == wanted
+  claim result.answer.size == side - 1
+
+  // Every string covers at least four cells, and no kite is lower than its flyer.
+  claim every string in result.answer { string.size >= 4 }
+  claim every string in result.answer { string[0].row <= string[string.size - 1].row }
 
   var rng = random.new(seed)
   loop {
@@ -26,6 +31,7 @@ pub fn make(side: Side, wanted: Grade, seed: Int) -> Puzzle {
 // Turns a string so that its kite is no lower on the page than its flyer.
 fn with_kite_on_top(string: KiteString) -> KiteString {
   claim result[0].row <= result[result.size - 1].row
+  claim result == string or result == string.reversed()
 
   if string[0].row <= string[string.size - 1].row { string } else { string.reversed() }
 }

@@ -61,7 +61,15 @@ pub fn Puzzle.check(side: Side, take answer: List<KiteString>) -> Puzzle {
 }
 
 // Returns all that a solver is given.
-pub fn Puzzle.pairs(self) -> List<Pair> { pairs_of(@answer) }
+pub fn Puzzle.pairs(self) -> List<Pair> {
+  // There's a pair for each string, in the same order, and it's at that string's ends.
+  claim result.size == @answer.size
+  claim every i, string in @answer {
+    result[i].kite == string[0] and result[i].flyer == string[string.size - 1]
+  }
+
+  pairs_of(@answer)
+}
 
 fn pairs_of(answer: [KiteString]) -> List<Pair> {
   claim result.size == answer.size

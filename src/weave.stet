@@ -12,6 +12,10 @@ const moves_per_cell = 300
 
 // Returns `string_count` long strings that cover the grid, or none if they got stuck.
 pub fn weave(side: Side, string_count: Size, edit rng: Rng) -> List<KiteString>? {
+  claim if result is some(strings) {
+    strings.size == string_count and every string in strings { string.size >= min_string_cells }
+  }
+
   var strings = short_paths(side, edit rng)
   for _ in 0..moves_per_cell * side * side { try_move(edit strings, string_count, edit rng) }
 
