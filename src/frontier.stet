@@ -7,7 +7,8 @@ pub const max_pairs = 9
 pub type PairIndex = Int where 0 <= it < max_pairs
 
 // There's a slot for each column, and one for the side of the cell that's next in the sweep.
-pub type Slot = Int where 0 <= it <= max_side
+pub const slot_count = max_side + 1
+pub type Slot = Int where 0 <= it < slot_count
 
 // A piece of string that hasn't met a kite or a flyer has both of its ends on the frontier. Pieces
 // can't cross, so their ends nest like brackets.
@@ -19,10 +20,48 @@ pub type End =
 
 // Each slot takes four bits, so that the frontier is cheap to copy and to use as a key.
 pub type Frontier { bits: u64 = 0 }
+  // Every slot holds the code of an end, and nothing is stored past the last one.
+  claim every slot in 0..=max_side { (@bits >> (4 * slot)) & 15 < 3 + max_pairs }
+  claim @bits < 1 << (4 * slot_count)
 
-pub fn Frontier.blank() -> Frontier { Frontier {} }
+// The frontier as a plain list, with an end for each slot.
+pub spec fn Frontier.ends(self) -> [End] {
+  claim result.size == slot_count
+  claim every slot in 0..slot_count { result[slot] == @at(slot) }
+
+  range_list(0, slot_count).map(slot => @at(slot))
+}
+
+pub spec fn is_blank(ends: [End]) -> Bool {
+  every end in ends { end is :empty }
+}
+
+// How many more pieces open than close in the slots before `slot`.
+pub spec fn depth_before(ends: [End], slot: Int) -> Int {
+  if slot <= 0 or slot > ends.size { return 0 }
+  depth_before(ends, slot - 1) + match ends[slot - 1] {
+    :opening => 1
+    :closing => -1
+    :empty | :tied(_) => 0
+  }
+}
+
+// Whether these slots hold a bracket and the one that closes it.
+pub spec fn are_partners(ends: [End], left: Int, right: Int) -> Bool {
+  0 <= left < right < ends.size
+    and depth_before(ends, right + 1) == depth_before(ends, left)
+    and every slot in left + 1..=right { depth_before(ends, slot) > depth_before(ends, left) }
+}
+
+pub fn Frontier.blank() -> Frontier {
+  claim every other: Frontier { (other == result) == is_blank(other.ends()) }
+
+  Frontier {}
+}
 
 pub fn Frontier.at(self, slot: Slot) -> End {
+  claim never panics
+
   match Int((@bits >> (4 * slot)) & 15) {
     0 => :empty
     1 => :opening
@@ -37,6 +76,8 @@ pub fn Frontier.replacing(self, slot: Slot, end: End) -> Frontier {
     if other != slot { result.at(other) == @at(other) }
   }
 
+  claim result.ends() == @ends().with_item_at(slot, end)
+
   code: u64 = match end {
     :empty => 0
     :opening => 1
@@ -48,15 +89,40 @@ pub fn Frontier.replacing(self, slot: Slot, end: End) -> Frontier {
 }
 
 // Moves every end one slot to the right, which frees slot 0 for the left edge of the next row.
-pub fn Frontier.on_next_row(self) -> Frontier { Frontier { bits: @bits << 4 } }
+pub fn Frontier.on_next_row(self) -> Frontier {
+  // No string crosses the grid's right edge, so no end is pushed off.
+  require @at(max_side) is :empty
+  claim result.ends() == [End.empty] + @ends()[..max_side]
+
+  Frontier { bits: @bits << 4 }
+}
 
 // Returns the slot that holds the other end of the piece that opens or closes at `slot`.
 pub fn Frontier.partner(self, slot: Slot) -> Slot {
   require @at(slot) is :opening | :closing
+  claim if @at(slot) is :opening {
+    are_partners(@ends(), slot, result)
+  } else {
+    are_partners(@ends(), result, slot)
+  }
 
   step = if @at(slot) is :opening { 1 } else { -1 }
   var depth = 0, other: Slot = slot
   loop {
+    invariant if step == 1 {
+      other >= slot
+        and depth == depth_before(@ends(), other) - depth_before(@ends(), slot)
+        and every passed in slot + 1..=other {
+          depth_before(@ends(), passed) > depth_before(@ends(), slot)
+        }
+    } else {
+      other <= slot
+        and depth == depth_before(@ends(), slot + 1) - depth_before(@ends(), other + 1)
+        and every passed in other + 1..=slot {
+          depth_before(@ends(), passed) > depth_before(@ends(), slot + 1)
+        }
+    }
+
     match @at(other) {
       :opening => depth += 1
       :closing => depth -= 1
