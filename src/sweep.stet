@@ -10,67 +10,79 @@ import ./grid { Cell, Pair, Side }
 // An Int isn't enough: one pair in opposite corners of the largest grid has 4 * 10^19 routings.
 type Tally = Map<Frontier, i128>
 
+// The pair whose kite or flyer is in each cell that has one.
+type Anchors = Map<Cell, PairIndex>
+
 // Returns the number of ways to join every pair with strings that share no cell. Routings that
 // leave cells empty count too.
 pub fn count_routings(side: Side, pairs: [Pair]) -> i128 {
   require pairs.size <= max_pairs
   require pairs.all(pair => pair.kite.is_inside(side) and pair.flyer.is_inside(side))
 
-  var anchors = Map<Cell, PairIndex>()
-  for index, pair in pairs {
-    anchors[pair.kite] = index
-    anchors[pair.flyer] = index
-  }
-
+  anchors = anchors_of(pairs)
   if anchors.size != 2 * pairs.size { panic("two kites or flyers share a cell") }
 
   var tally: Tally = Map.of_pairs([(Frontier.blank(), 1)])
   for row in 0..side {
     for column in 0..side {
-      cell = Cell { row, column }
-      tally = pass_cell(tally, side, cell, anchors.get(cell))
+      tally = pass_cell(tally, side, anchors, Cell { row, column })
     }
   }
 
   tally.get(Frontier.blank()) else 0
 }
 
-// Extends every partial routing in each way that it can use `cell`. `anchor` is the pair whose kite
-// or flyer is there, if any.
-fn pass_cell(tally: Tally, side: Side, cell: Cell, anchor: PairIndex?) -> Tally {
-  first = cell.column
-  second = cell.column + 1
-  can_go_down = cell.row + 1 < side
-  can_go_right = cell.column + 1 < side
+fn anchors_of(pairs: [Pair]) -> Anchors {
+  require pairs.size <= max_pairs
 
+  var anchors = Anchors()
+  for index, pair in pairs {
+    anchors[pair.kite] = index
+    anchors[pair.flyer] = index
+  }
+
+  anchors
+}
+
+// Extends every partial routing in each way that it can use `cell`.
+fn pass_cell(tally: Tally, side: Side, anchors: Anchors, cell: Cell) -> Tally {
+  anchor = anchors.get(cell)
   var next = Tally()
   for previous, count in tally {
     before = if cell.column == 0 { previous.on_next_row() } else { previous }
-    cleared = before.replacing(first, :empty).replacing(second, :empty)
-    match arrivals(before, first, anchor) {
-      :nothing => {
-        // The cell stays empty, or a new piece of string turns a corner in it.
-        next.get_or_insert(cleared, 0) += count
-        if can_go_down and can_go_right {
-          corner = cleared.replacing(first, :opening).replacing(second, :closing)
-          next.get_or_insert(corner, 0) += count
-        }
-      }
-      :one(end) => {
-        if can_go_down {
-          next.get_or_insert(cleared.replacing(first, end), 0) += count
-        }
-
-        if can_go_right {
-          next.get_or_insert(cleared.replacing(second, end), 0) += count
-        }
-      }
-      :two(a, b) => if knot(cleared, a, b) is some(after) { next.get_or_insert(after, 0) += count }
-      :three => {}
-    }
+    (first, second) = successors(before, side, cell, anchor)
+    if first is some(after) { next.get_or_insert(after, 0) += count }
+    if second is some(after) { next.get_or_insert(after, 0) += count }
   }
 
   next
+}
+
+// Returns the frontiers that `before` can become as it passes `cell`. There are at most two.
+fn successors(
+  before: Frontier,
+  side: Side,
+  cell: Cell,
+  anchor: PairIndex?,
+) -> (Frontier?, Frontier?) {
+  bottom = cell.column
+  right = cell.column + 1
+  can_go_down = cell.row + 1 < side
+  can_go_right = cell.column + 1 < side
+  cleared = before.replacing(bottom, :empty).replacing(right, :empty)
+  match arrivals(before, cell.column, anchor) {
+    :nothing => {
+      // The cell stays empty, or a new piece of string turns a corner in it.
+      corner = cleared.replacing(bottom, :opening).replacing(right, :closing)
+      (cleared, if can_go_down and can_go_right { corner } else { none })
+    }
+    :one(end) => (
+      if can_go_down { cleared.replacing(bottom, end) } else { none },
+      if can_go_right { cleared.replacing(right, end) } else { none },
+    )
+    :two(a, b) => (knot(cleared, a, b), none)
+    :three => (none, none)
+  }
 }
 
 // Where a piece of string that reaches the cell has its other end.
