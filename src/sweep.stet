@@ -4,31 +4,43 @@
 //
 // When the sweep reaches a cell in column c, slot c is the cell's left side and slot c + 1 is its
 // top. When it has passed the cell, those slots are its bottom and its right side.
+part proofs/tally
+
 import ./frontier { End, Frontier, PairIndex, Slot, max_pairs }
 import ./grid { Cell, Pair, Side }
+import ./proofs/model
 
 // An Int isn't enough: one pair in opposite corners of the largest grid has 4 * 10^19 routings.
 type Tally = Map<Frontier, i128>
 
 // The pair whose kite or flyer is in each cell that has one.
-type Anchors = Map<Cell, PairIndex>
+pub type Anchors = Map<Cell, PairIndex>
 
 // Returns the number of ways to join every pair with strings that share no cell. Routings that
 // leave cells empty count too.
 pub fn count_routings(side: Side, pairs: [Pair]) -> i128 {
   require pairs.size <= max_pairs
   require pairs.all(pair => pair.kite.is_inside(side) and pair.flyer.is_inside(side))
+  claim result == model.ways(side, anchors_of(pairs), 0, 0, Frontier.blank().ends())
 
   anchors = anchors_of(pairs)
   if anchors.size != 2 * pairs.size { panic("two kites or flyers share a cell") }
 
   var tally: Tally = Map.of_pairs([(Frontier.blank(), 1)])
+  spec total = model.ways(side, anchors, 0, 0, Frontier.blank().ends())
   for row in 0..side {
+    invariant ways_left(tally.entry_list(), side, anchors, row, 0) == total
+
     for column in 0..side {
+      invariant ways_left(tally.entry_list(), side, anchors, row, column) == total
+
       tally = pass_cell(tally, side, anchors, Cell { row, column })
     }
+
+    proof at_end_of_row(tally.entry_list(), side, anchors, row)
   }
 
+  proof at_end_of_grid(tally, side, anchors)
   tally.get(Frontier.blank()) else 0
 }
 
@@ -46,31 +58,64 @@ fn anchors_of(pairs: [Pair]) -> Anchors {
 
 // Extends every partial routing in each way that it can use `cell`.
 fn pass_cell(tally: Tally, side: Side, anchors: Anchors, cell: Cell) -> Tally {
-  anchor = anchors.get(cell)
+  proved require cell.is_inside(side)
+
+  // No way to finish the grid is lost or gained.
+  spec total = ways_left(tally.entry_list(), side, anchors, cell.row, cell.column)
+  claim ways_left(result.entry_list(), side, anchors, cell.row, cell.column + 1) == total
+
   var next = Tally()
   for previous, count in tally {
+    invariant ways_left(next.entry_list(), side, anchors, cell.row, cell.column + 1)
+        + ways_left(_rest.entry_list(), side, anchors, cell.row, cell.column)
+      == total
+
     before = if cell.column == 0 { previous.on_next_row() } else { previous }
-    (first, second) = successors(before, side, cell, anchor)
-    if first is some(after) { next.get_or_insert(after, 0) += count }
-    if second is some(after) { next.get_or_insert(after, 0) += count }
+    (first, second) = successors(before, side, anchors, cell)
+    prove ways_from(previous, side, anchors, cell.row, cell.column)
+      == ways_after(first, side, anchors, cell) + ways_after(second, side, anchors, cell)
+    prove count * ways_from(previous, side, anchors, cell.row, cell.column)
+      == count * ways_after(first, side, anchors, cell)
+        + count * ways_after(second, side, anchors, cell)
+
+    add(edit next, first, count)
+    add(edit next, second, count)
   }
 
   next
+}
+
+fn add(edit tally: Tally, successor: Frontier?, count: i128) {
+  claim every side: Side {
+    every anchors: Anchors {
+      every cell: Cell {
+        ways_left(tally.entry_list(), side, anchors, cell.row, cell.column + 1)
+          == ways_left((old tally).entry_list(), side, anchors, cell.row, cell.column + 1)
+            + count * ways_after(successor, side, anchors, cell)
+      }
+    }
+  }
+
+  if successor is some(after) { tally.get_or_insert(after, 0) += count }
 }
 
 // Returns the frontiers that `before` can become as it passes `cell`. There are at most two.
 fn successors(
   before: Frontier,
   side: Side,
+  anchors: Anchors,
   cell: Cell,
-  anchor: PairIndex?,
 ) -> (Frontier?, Frontier?) {
+  proved require cell.is_inside(side)
+  claim model.ways(side, anchors, cell.row, cell.column, before.ends())
+    == ways_after(result.0, side, anchors, cell) + ways_after(result.1, side, anchors, cell)
+
   bottom = cell.column
   right = cell.column + 1
   can_go_down = cell.row + 1 < side
   can_go_right = cell.column + 1 < side
   cleared = before.replacing(bottom, :empty).replacing(right, :empty)
-  match arrivals(before, cell.column, anchor) {
+  match arrivals(before, cell.column, anchors.get(cell)) {
     :nothing => {
       // The cell stays empty, or a new piece of string turns a corner in it.
       corner = cleared.replacing(bottom, :opening).replacing(right, :closing)
