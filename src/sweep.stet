@@ -8,7 +8,11 @@ part proofs/tally
 
 import ./frontier { End, Frontier, PairIndex, Slot, max_pairs }
 import ./grid { Cell, Pair, Side }
+import ./proofs/links
 import ./proofs/model
+import ./proofs/runs
+import ./puzzle { KiteString }
+import ./routing { is_routing }
 
 // An Int isn't enough: one pair in opposite corners of the largest grid has 4 * 10^19 routings.
 type Tally = Map<Frontier, i128>
@@ -21,7 +25,21 @@ pub type Anchors = Map<Cell, PairIndex>
 pub fn count_routings(side: Side, pairs: [Pair]) -> i128 {
   require pairs.size <= max_pairs
   require pairs.all(pair => pair.kite.is_inside(side) and pair.flyer.is_inside(side))
+  require pairs.all(pair => pair.kite != pair.flyer)
   claim result == model.ways(side, anchors_of(pairs), 0, 0, Frontier.blank().ends())
+
+  // The count is at least 1 if there's a routing, and at least 2 if there's another.
+  claim every a: List<KiteString> {
+    every b: List<KiteString> {
+      if is_routing(side, pairs, a) and is_routing(side, pairs, b) {
+        result >= if a == b { 1 } else { 2 }
+      }
+    }
+  } by {
+    if is_routing(side, pairs, a) and is_routing(side, pairs, b) {
+      runs.every_routing_is_counted(side, pairs, anchors_of(pairs), Frontier.blank().ends(), a, b)
+    }
+  }
 
   anchors = anchors_of(pairs)
   if anchors.size != 2 * pairs.size { panic("two kites or flyers share a cell") }
@@ -46,9 +64,12 @@ pub fn count_routings(side: Side, pairs: [Pair]) -> i128 {
 
 fn anchors_of(pairs: [Pair]) -> Anchors {
   require pairs.size <= max_pairs
+  claim every cell: Cell { links.is_anchor(pairs, cell, result.get(cell)) }
 
   var anchors = Anchors()
   for index, pair in pairs {
+    invariant every cell: Cell { links.is_anchor(pairs[..index], cell, anchors.get(cell)) }
+
     anchors[pair.kite] = index
     anchors[pair.flyer] = index
   }
