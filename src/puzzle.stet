@@ -1,6 +1,8 @@
 // A puzzle that has passed every rule. Other modules can only get one from `Puzzle.check`.
 import ./frontier { max_pairs }
 import ./grid { Cell, Pair, Side, are_neighbors }
+import ./proofs/cover
+import ./routing { is_routing }
 import ./sweep
 
 // The cells that a string passes through, in order from its kite to its flyer.
@@ -35,6 +37,12 @@ pub type Puzzle { pub readonly side: Side, pub readonly answer: List<KiteString>
   // The sweep finds no other routing.
   claim sweep.count_routings(@side, pairs_of(@answer)) == 1
 
+  // The answer joins the pairs, and nothing else does, even if it leaves cells empty.
+  claim is_routing(@side, pairs_of(@answer), @answer)
+  claim every other: List<KiteString> {
+    if is_routing(@side, pairs_of(@answer), other) { other == @answer }
+  }
+
 pub type Flaw =
   | too_many_pairs
   | leaves_the_grid
@@ -57,6 +65,8 @@ pub fn Puzzle.check(side: Side, take answer: List<KiteString>) -> Puzzle {
   if not answer.all(string => ends_are_apart(string)) { fail Flaw.neighboring_pair }
   if sweep.count_routings(side, pairs_of(answer)) != 1 { fail Flaw.other_routings }
 
+  proof cover.visited_once_is_used_once(answer)
+  prove is_routing(side, pairs_of(answer), answer)
   Puzzle { side, answer }
 }
 

@@ -1,5 +1,5 @@
 // What counts as a way to join the pairs. The claims that there's only one rest on this definition.
-import ./grid { Pair, Side, are_neighbors }
+import ./grid { Cell, Pair, Side, are_neighbors }
 import ./puzzle { KiteString }
 
 // Whether each string joins its own pair, and no cell is used twice. Cells may be left empty.
@@ -26,4 +26,12 @@ pub spec fn uses_no_cell_twice(strings: [KiteString]) -> Bool {
       }
     }
   }
+}
+
+// A definition that asked too much would hide a second routing. This one turns a corner, and leaves
+// a cell empty.
+pub proof fn a_routing_may_leave_cells_empty(string: KiteString) {
+  require string
+    == [Cell { row: 1, column: 1 }, Cell { row: 0, column: 1 }, Cell { row: 0, column: 0 }]
+  claim is_routing(2, [Pair { kite: string[0], flyer: string[2] }], [string])
 }
