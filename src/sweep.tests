@@ -1,5 +1,6 @@
 import random
 import ./backtracking
+import ./linking
 import ./weave
 
 fn pair(kite: (Int, Int), flyer: (Int, Int)) -> Pair {
@@ -36,6 +37,7 @@ test "the most pairs on the largest grid" {
   columns = List.filled_by(max_pairs, column => pair((0, column), (9, column)))
   rows = List.filled_by(max_pairs, row => pair((row, 0), (row, 9)))
   expect count_routings(10, columns) > 1
+  expect count_routings(10, columns) == linking.count_routings(10, rows)
   expect count_routings(10, columns) == count_routings(10, rows)
 }
 
@@ -49,6 +51,7 @@ test "agrees with backtracking on scattered pairs" {
     pairs = List.filled_by(pair_count, index => pair(cells[2 * index], cells[2 * index + 1]))
     expected = backtracking.count_routings(side, pairs)
     expect count_routings(side, pairs) == expected
+    expect linking.count_routings(side, pairs) == expected
     if expected > 0 { solvable += 1 }
   }
 
@@ -70,4 +73,22 @@ test "agrees with backtracking on woven pairs" {
   }
 
   expect ambiguous > 0
+}
+
+// Taking a pair away leaves the others room for many routings.
+test "agrees with linking on the larger grids" {
+  set_time_limit(120s)
+  side = each(7..=10)
+  var rng = random.new(side), ambiguous = 0
+  for _ in 0..6 {
+    strings = weave.weave(side, side - 1, edit rng) else continue
+    pairs = strings.map(string => Pair { kite: string[0], flyer: string[string.size - 1] })
+    for skipped in 0..=1 {
+      expected = linking.count_routings(side, pairs[skipped..])
+      expect expected >= 1 and count_routings(side, pairs[skipped..]) == expected
+      if expected > 1 { ambiguous += 1 }
+    }
+  }
+
+  expect ambiguous >= 4
 }
