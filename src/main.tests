@@ -31,7 +31,29 @@ test "a random puzzle can be made again from the seed on its sheet" with scenari
   with_tool(() => {
     first = run_command("-g calm").stdout
     seed = (first.cut_text(", seed ").1 else panic("the sheet has no seed")).cut('<').0
+    expect seed.to_int() is some(number) and 0 <= number < 1_000_000
     expect run_command("-g calm -s {seed}").stdout == first
+  })
+}
+
+test "any 64-bit integer is a seed" with scenarios {
+  seed = each(Int.min_value(), -1, 0, Int.max_value())
+  expected = sheet.draw(maker.make(5, :calm, seed), seed, :corner)
+  expect expected.contains(", seed {seed}<")
+  with_tool(() => {
+    expect run_command("-n 5 -s {seed}") == CommandResult { stdout: expected }
+  })
+}
+
+test "a grade is refused in every size that it doesn't come in" with scenarios {
+  (level, low, high) = each(("calm", 5, 7), ("breezy", 6, 8), ("gusty", 7, 10), ("stormy", 9, 10))
+  with_tool(() => {
+    for size in 5..=10 {
+      if low <= size <= high { continue }
+      refusal = run_command("-g {level} -n {size}")
+      expect refusal.exit_code == 2 and refusal.stdout == ""
+      expect refusal.stderr.contains("a {level} puzzle needs a --size from {low} to {high}")
+    }
   })
 }
 
