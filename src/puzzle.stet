@@ -1,7 +1,6 @@
 // A puzzle that has passed every rule. Other modules can only get one from `Puzzle.check`.
 import ./frontier { max_pairs }
 import ./grid { Cell, Pair, Side, are_neighbors }
-import ./proofs/cover
 import ./routing { is_routing }
 import ./sweep
 
@@ -65,8 +64,7 @@ pub fn Puzzle.check(side: Side, take answer: List<KiteString>) -> Puzzle {
   if not answer.all(string => ends_are_apart(string)) { fail Flaw.neighboring_pair }
   if sweep.count_routings(side, pairs_of(answer)) != 1 { fail Flaw.other_routings }
 
-  proof cover.visited_once_is_used_once(answer)
-  prove is_routing(side, pairs_of(answer), answer)
+  proof visited_once_is_used_once(answer)
   Puzzle { side, answer }
 }
 
@@ -120,6 +118,14 @@ fn count_visits(answer: [KiteString], cell: Cell) -> Int {
   claim result == visits(answer, cell)
 
   answer.sum(string => string.count(each_cell => each_cell == cell))
+}
+
+proof fn visited_once_is_used_once(strings: [KiteString]) {
+  require every string in strings {
+    every cell in string { visits(strings, cell) == 1 }
+  }
+
+  claim routing.uses_no_cell_twice(strings)
 }
 
 fn ends_are_apart(string: KiteString) -> Bool {

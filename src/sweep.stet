@@ -68,8 +68,6 @@ fn anchors_of(pairs: [Pair]) -> Anchors {
 
   var anchors = Anchors()
   for index, pair in pairs {
-    invariant every cell: Cell { links.is_anchor(pairs[..index], cell, anchors.get(cell)) }
-
     anchors[pair.kite] = index
     anchors[pair.flyer] = index
   }
@@ -93,8 +91,6 @@ fn pass_cell(tally: Tally, side: Side, anchors: Anchors, cell: Cell) -> Tally {
 
     before = if cell.column == 0 { previous.on_next_row() } else { previous }
     (first, second) = successors(before, side, anchors, cell)
-    prove ways_from(previous, side, anchors, cell.row, cell.column)
-      == ways_after(first, side, anchors, cell) + ways_after(second, side, anchors, cell)
     prove count * ways_from(previous, side, anchors, cell.row, cell.column)
       == count * ways_after(first, side, anchors, cell)
         + count * ways_after(second, side, anchors, cell)
@@ -106,6 +102,7 @@ fn pass_cell(tally: Tally, side: Side, anchors: Anchors, cell: Cell) -> Tally {
   next
 }
 
+// Adds `count` partial routings to those that leave this frontier, if there is one.
 fn add(edit tally: Tally, successor: Frontier?, count: i128) {
   claim every side: Side {
     every anchors: Anchors {

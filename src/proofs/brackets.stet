@@ -53,7 +53,6 @@ pub proof fn partner_is_mate(ends: [End], mates: [Int], slot: Int) {
   if is_bracket(ends[slot]) {
     (left, right) = (min(slot, mates[slot]), max(slot, mates[slot]))
     whole_pieces_balance(ends, mates, left + 1, right)
-    prove are_partners(ends, left, right)
   }
 }
 
@@ -102,9 +101,7 @@ pub proof fn cell_keeps_nesting(
   claim is_nested(
     after_cell(ends, column, anchor, down, right),
     mates_after_cell(ends, mates, column, anchor, down, right),
-  ) by {
-    cases down, right
-  }
+  )
 
   partner_is_mate(ends, mates, column)
   partner_is_mate(ends, mates, column + 1)

@@ -87,13 +87,10 @@ pub proof fn cell_keeps_description(
     after_cell(ends, column, anchor, down, right),
     mates_after_cell(ends, mates, column, anchor, down, right),
     crossings.with_item_at(column, sides.bottom).with_item_at(column + 1, sides.right),
-  ) by {
-    cases down, right
-  }
+  )
 
   brackets.partner_is_mate(ends, mates, column)
   brackets.partner_is_mate(ends, mates, column + 1)
-  prove is_allowed(ends, column, anchor, down, right)
   brackets.cell_keeps_nesting(ends, mates, column, anchor, down, right)
 }
 
@@ -108,5 +105,6 @@ pub proof fn next_row_keeps_description(
   require every slot in 1..slot_count { moved[slot] == crossings[slot - 1] }
   claim describes(on_next_row(ends), mates_on_next_row(mates), moved)
 
+  // Each end moves along with its crossing and its mate.
   brackets.next_row_keeps_nesting(ends, mates)
 }

@@ -42,6 +42,7 @@ pub spec fn ways_leaving(
   ways(side, anchors, row, column + 1, after_cell(ends, column, anchor, down, right))
 }
 
+// The last slot is always empty here, and becomes the left edge of the next row.
 pub spec fn on_next_row(ends: [End]) -> [End] {
   require ends.size == slot_count
   claim result.size == slot_count
@@ -70,14 +71,15 @@ pub spec fn one_if(condition: Bool) -> Int {
   if condition { 1 } else { 0 }
 }
 
-// The first and the last of the ends that reach a cell: from its left, from its top and from its
-// own kite or flyer.
+// Ends reach a cell from its left, its top and its own kite or flyer, in that order. This is the
+// slot of the first.
 pub spec fn first_slot(ends: [End], column: Int) -> Int {
   require 0 <= column < ends.size - 1
 
   if ends[column] is :empty { column + 1 } else { column }
 }
 
+// The last of the ends that reach a cell.
 pub spec fn last_end(ends: [End], column: Int, anchor: PairIndex?) -> End {
   require 0 <= column < ends.size - 1
 

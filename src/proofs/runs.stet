@@ -142,6 +142,8 @@ proof fn run_finishes(
 
   if run.row == side {
     nothing_is_off_the_grid(side, pairs, strings)
+
+    // No string crosses the grid's bottom edge, so the model accepts these ends.
     prove is_blank(run.ends)
   } else {
     next_still_follows(side, pairs, anchors, strings, run)
@@ -194,8 +196,6 @@ pub proof fn every_routing_is_counted(
 
   start = Run { row: 0, column: 0, ends: blank, mates: range_list(0, slot_count) }
   nothing_is_off_the_grid(side, pairs, a)
-  nothing_is_off_the_grid(side, pairs, b)
-  prove start.follows(side, a) and start.follows(side, b)
   run_finishes(side, pairs, anchors, a, start)
   prove every row in 0..side {
     every column in 0..side {
