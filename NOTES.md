@@ -12,6 +12,7 @@
 4. No kite starts next to its own flyer.
 5. The sheet shows the puzzle that was checked, and its answer key solves that puzzle.
 6. The grade follows from the detours that the answer needs, and more detours never earn an easier grade.
+7. A grade, a size and a seed give the same puzzle in every build, since its answer may be printed weeks later.
 
 ## Other rules
 - A kite is never in a lower row than its flyer.

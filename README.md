@@ -37,20 +37,36 @@ A detour is a step that takes a string farther from its flyer. The grade comes f
 
 ## What's proved, checked and tested
 
+**Proved of every puzzle: its answer is the only way to join the pairs,** even for someone who leaves cells empty. The sweep runs on each candidate, and only a count of 1 is accepted. It's proved to count at least 2 whenever there's a second routing. src/routing.stet says what a routing is, and the proof is in src/proofs/:
+
+| File | What it shows |
+|-|-|
+| model.stet, tally.stet | The sweep gives the count of a plain model, which tries every choice at every cell |
+| brackets.stet | Matching brackets finds the real other end of each piece of string |
+| crossings.stet | The model never refuses the next cell of a real routing |
+| links.stet | Two routings that cross the same sides of cells are the same |
+| runs.stet | So the model counts each routing, and tells any two apart |
+
 **Checked on every run,** with a proof that no puzzle can be made without passing:
 - Each string stays on the grid and goes from its own kite to its own flyer without a jump.
 - Every cell belongs to exactly one string.
 - No kite starts on or next to its flyer.
-- The sweep counts exactly one routing. That its count is right is only tested.
+- Every string covers at least four cells, and there's one pair fewer than the size.
 - The puzzle has the size and the grade that were asked for.
 
-**Proved:**
+**Also proved:**
+- No kite is in a lower row than its flyer.
+- The pairs that the drawing is given are the ends of the answer's strings, in the same order.
+- A puzzle's detours account for its strings' lengths exactly: they take two steps more than the direct way for each.
+- The grade follows from those detours as the table above says, so more detours never get an easier one.
 - Joining and rerouting never lose a cell or use one twice.
-- A string's detours account for its length exactly: it takes two steps more than the direct way for each.
-- A number of detours gets the hardest grade that it reaches, so more detours never get an easier one.
+
+The proofs stop at the puzzle, before it's drawn. They cover the runs that make one, and don't rule out a panic or a search that never ends.
 
 **Only tested:**
-- The sweep counts every routing, including those that leave cells empty. It's compared with backtracking on grids up to 6 by 6, and with the published counts of corner-to-corner paths up to 10 by 10.
+- The sweep's exact count. One that was too high would only throw good puzzles away. It's compared with backtracking up to 6 by 6, and up to 10 by 10 with a second counter for several pairs and the published counts for one.
 - The search finishes, in every grade and size.
+- A grade, a size and a seed give the same puzzle as in earlier builds. test/known_seeds.sh holds twenty seeds of every grade and size to their puzzles.
 - The sheet shows the checked puzzle, its answer and its grade. test/solve_sheets.py reads them back from the SVG in every grade and size, and confirms with a solver of its own that there's no other routing.
+- What a reader sees. test/look_at_sheets.py checks the grid's lines, the kites and flyers, the strings' colors, the legend and where each part lands on the page, in every size and place for the answer. It doesn't measure text. The artwork is compared with src/golden/stormy.svg, which was checked by eye.
 - The options, the exit codes and saving.
