@@ -83,6 +83,7 @@ fn pass_cell(tally: Tally, side: Side, anchors: Anchors, cell: Cell) -> Tally {
   spec total = ways_left(tally.entry_list(), side, anchors, cell.row, cell.column)
   claim ways_left(result.entry_list(), side, anchors, cell.row, cell.column + 1) == total
 
+  anchor = anchors.get(cell)
   var next = Tally()
   for previous, count in tally {
     invariant ways_left(next.entry_list(), side, anchors, cell.row, cell.column + 1)
@@ -90,7 +91,7 @@ fn pass_cell(tally: Tally, side: Side, anchors: Anchors, cell: Cell) -> Tally {
       == total
 
     before = if cell.column == 0 { previous.on_next_row() } else { previous }
-    (first, second) = successors(before, side, anchors, cell)
+    (first, second) = successors(before, side, cell, anchor)
     prove count * ways_from(previous, side, anchors, cell.row, cell.column)
       == count * ways_after(first, side, anchors, cell)
         + count * ways_after(second, side, anchors, cell)
@@ -118,22 +119,27 @@ fn add(edit tally: Tally, successor: Frontier?, count: i128) {
 }
 
 // Returns the frontiers that `before` can become as it passes `cell`. There are at most two.
+// `anchor` is the pair whose kite or flyer is there, if any.
 fn successors(
   before: Frontier,
   side: Side,
-  anchors: Anchors,
   cell: Cell,
+  anchor: PairIndex?,
 ) -> (Frontier?, Frontier?) {
   proved require cell.is_inside(side)
-  claim model.ways(side, anchors, cell.row, cell.column, before.ends())
-    == ways_after(result.0, side, anchors, cell) + ways_after(result.1, side, anchors, cell)
+  claim every anchors: Anchors {
+    if anchors.get(cell) == anchor {
+      model.ways(side, anchors, cell.row, cell.column, before.ends())
+        == ways_after(result.0, side, anchors, cell) + ways_after(result.1, side, anchors, cell)
+    }
+  }
 
   bottom = cell.column
   right = cell.column + 1
   can_go_down = cell.row + 1 < side
   can_go_right = cell.column + 1 < side
   cleared = before.replacing(bottom, :empty).replacing(right, :empty)
-  match arrivals(before, cell.column, anchors.get(cell)) {
+  match arrivals(before, cell.column, anchor) {
     :nothing => {
       // The cell stays empty, or a new piece of string turns a corner in it.
       corner = cleared.replacing(bottom, :opening).replacing(right, :closing)
@@ -143,7 +149,18 @@ fn successors(
       if can_go_down { cleared.replacing(bottom, end) } else { none },
       if can_go_right { cleared.replacing(right, end) } else { none },
     )
-    :two(a, b) => (knot(cleared, a, b), none)
+    :two(a, b) => {
+      knotted = knot(cleared, a, b)
+
+      // The model ties the same knot, and refuses the same ones.
+      prove (knotted is not none)
+        == model.is_allowed(before.ends(), cell.column, anchor, false, false)
+      prove if knotted is some(after) {
+        after.ends() == model.after_cell(before.ends(), cell.column, anchor, false, false)
+      }
+
+      (knotted, none)
+    }
     :three => (none, none)
   }
 }
@@ -169,6 +186,12 @@ fn arrivals(before: Frontier, left_slot: Slot, anchor: PairIndex?) -> Arrivals {
 }
 
 fn far_end(before: Frontier, slot: Slot) -> FarEnd? {
+  claim if result is some(:on_frontier(other)) {
+    other == model.partner(before.ends(), slot)
+      and other != slot
+      and model.is_bracket(before.at(other))
+  }
+
   match before.at(slot) {
     :empty => none
     :opening | :closing => :on_frontier(before.partner(slot))
