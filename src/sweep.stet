@@ -152,9 +152,11 @@ fn successors(
     :two(a, b) => {
       knotted = knot(cleared, a, b)
 
-      // The model ties the same knot, and refuses the same ones.
+      // The model refuses the same knots.
       prove (knotted is not none)
         == model.is_allowed(before.ends(), cell.column, anchor, false, false)
+
+      // It ties the others in the same way.
       prove if knotted is some(after) {
         after.ends() == model.after_cell(before.ends(), cell.column, anchor, false, false)
       }

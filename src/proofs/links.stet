@@ -147,9 +147,10 @@ pub proof fn sides_decide_routing(side: Side, pairs: [Pair], a: [KiteString], b:
   require is_routing(side, pairs, a), is_routing(side, pairs, b), agree(side, a, b)
   claim a == b
 
-  // Each string is the start of the other.
   prove every pair in 0..pairs.size { a[pair] == b[pair] } by {
     strings_start_alike(side, pairs, a, b, pair, a[pair].size - 1)
+
+    // Each string is the start of the other, so they're the same.
     strings_start_alike(side, pairs, b, a, pair, b[pair].size - 1)
   }
 }

@@ -141,9 +141,10 @@ proof fn run_finishes(
   claim run.ways_left(side, anchors) >= 1
 
   if run.row == side {
+    // No string crosses the grid's bottom edge.
     nothing_is_off_the_grid(side, pairs, strings)
 
-    // No string crosses the grid's bottom edge, so the model accepts these ends.
+    // So the model accepts these ends.
     prove is_blank(run.ends)
   } else {
     next_still_follows(side, pairs, anchors, strings, run)
@@ -195,6 +196,8 @@ pub proof fn every_routing_is_counted(
   claim ways(side, anchors, 0, 0, blank) >= if a == b { 1 } else { 2 }
 
   start = Run { row: 0, column: 0, ends: blank, mates: range_list(0, slot_count) }
+
+  // No string crosses the grid's top edge, so a blank frontier describes any routing.
   nothing_is_off_the_grid(side, pairs, a)
   run_finishes(side, pairs, anchors, a, start)
   prove every row in 0..side {
