@@ -36,6 +36,19 @@ test "a random puzzle can be made again from the seed on its sheet" with scenari
   })
 }
 
+// The line of --help that says how to repeat a puzzle.
+fn help_for_seed() -> Text {
+  help = run_command("--help").stdout
+  help.lines().first_where(line => line.contains("-s, --seed")) else panic("--seed has no help")
+}
+
+test "--help doesn't say that a seed is enough to repeat a puzzle" with scenarios {
+  with_tool(() => {
+    expect run_command("-n 6 -s 2").stdout != run_command("-g breezy -n 6 -s 2").stdout
+    expect help_for_seed().contains("--grade")
+  })
+}
+
 test "any 64-bit integer is a seed" with scenarios {
   seed = each(Int.min_value(), -1, 0, Int.max_value())
   expected = sheet.draw(maker.make(5, :calm, seed), seed, :corner)
