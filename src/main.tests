@@ -49,6 +49,28 @@ test "--help doesn't say that a seed is enough to repeat a puzzle" with scenario
   })
 }
 
+// Returns the options that would make a sheet again, with the values that a reader finds on it.
+fn options_on(page: Str) -> List<(Text, Text)> {
+  level = Grade.all.first_where(level => page.contains(">{level.title}<")) else panic("no grade")
+  (before, some(after)) = page.cut_text(", seed ") else panic("no seed")
+  size = before.words().last() else panic("no size")
+  [("--grade", level.name), ("--size", size), ("--seed", after.cut('<').0)]
+}
+
+test "any sheet can be made again by doing as --help says" with scenarios {
+  set_time_limit(120s)
+  level = each(Grade.all)
+  with_tool(() => {
+    help = help_for_seed()
+    for size in level.smallest..=level.largest {
+      page = run_command("-g {level} -n {size}").stdout
+      named = options_on(page).filter(((option, _)) => help.contains(option))
+      again = run_command(named.map(((option, value)) => "{option} {value}").join(" "))
+      expect again == CommandResult { stdout: page }
+    }
+  })
+}
+
 test "any 64-bit integer is a seed" with scenarios {
   seed = each(Int.min_value(), -1, 0, Int.max_value())
   expected = sheet.draw(maker.make(5, :calm, seed), seed, :corner)
