@@ -10,7 +10,7 @@ import ./sheet
 data Options {
   grade: Grade?,                        // how winding the strings are
   size: GridSize?,                      // squares along each side
-  seed: Int?,                           // repeat the puzzle that has this seed
+  seed: Int?,                           // repeat a puzzle, given its --grade and --size too
   answer: sheet.AnswerPlace = :corner,  // where to show the answer
   out: cli.File?,                       // save the SVG here instead of printing it
 }
