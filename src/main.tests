@@ -36,19 +36,6 @@ test "a random puzzle can be made again from the seed on its sheet" with scenari
   })
 }
 
-// The line of --help that says how to repeat a puzzle.
-fn help_for_seed() -> Text {
-  help = run_command("--help").stdout
-  help.lines().first_where(line => line.contains("-s, --seed")) else panic("--seed has no help")
-}
-
-test "--help doesn't say that a seed is enough to repeat a puzzle" with scenarios {
-  with_tool(() => {
-    expect run_command("-n 6 -s 2").stdout != run_command("-g breezy -n 6 -s 2").stdout
-    expect help_for_seed().contains("--grade")
-  })
-}
-
 // Returns the options that would make a sheet again, with the values that a reader finds on it.
 fn options_on(page: Str) -> List<(Text, Text)> {
   level = Grade.all.first_where(level => page.contains(">{level.title}<")) else panic("no grade")
@@ -61,7 +48,8 @@ test "any sheet can be made again by doing as --help says" with scenarios {
   set_time_limit(120s)
   level = each(Grade.all)
   with_tool(() => {
-    help = help_for_seed()
+    usage = run_command("--help").stdout
+    help = usage.lines().first_where(line => line.contains("-s, --seed")) else panic("no --seed")
     for size in level.smallest..=level.largest {
       page = run_command("-g {level} -n {size}").stdout
       named = options_on(page).filter(((option, _)) => help.contains(option))
