@@ -36,6 +36,16 @@ test "a random puzzle can be made again from the seed on its sheet" with scenari
   })
 }
 
+test "with no seed, each run makes a new puzzle" with scenarios {
+  with_tool(() => {
+    pages = List.filled_by(10, _ => run_command("-g calm").stdout)
+    drawings = pages.map(page => "{page.cut_text(", seed ").0}")
+
+    // Two of the ten can be the same by chance.
+    expect Set.of(drawings).size >= 9
+  })
+}
+
 // Returns the options that would make a sheet again, with the values that a reader finds on it.
 fn options_on(page: Str) -> List<(Text, Text)> {
   level = Grade.all.first_where(level => page.contains(">{level.title}<")) else panic("no grade")
