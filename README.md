@@ -17,7 +17,7 @@ Makes connect-the-pairs puzzles for a kite festival's program. Each kite has to 
 | `-a`, `--answer` | where the answer goes: small and upside down in the `corner`, on the `full` grid, or `hidden` | `corner` |
 | `-o`, `--out` | the file to save, which replaces any that's there | the SVG is printed |
 
-It exits with 2 for a wrong option, and with 1 if it can't write the sheet.
+It exits with 2 for a wrong option, and with 1 if it can't write the sheet. If it prints to a pipe whose reader has gone, it ends quietly with 141.
 
 A detour is a step that takes a string farther from its flyer. The grade comes from the detours of all the strings together:
 
@@ -69,4 +69,4 @@ The proofs stop at the puzzle, before it's drawn. They cover the runs that make 
 - A grade, a size and a seed give the same puzzle as in earlier builds. test/known_seeds.sh holds twenty seeds of every grade and size to their puzzles.
 - The sheet shows the checked puzzle, its answer and its grade. test/solve_sheets.py reads them back from the SVG in every grade and size, and confirms with a solver of its own that there's no other routing.
 - What a reader sees. test/look_at_sheets.py checks the grid's lines, the kites and flyers, the strings' colors, the legend and where each part lands on the page, in every size and place for the answer. It doesn't measure text. The artwork is compared with src/golden/stormy.svg, which was checked by eye.
-- The options, the exit codes and saving.
+- The options, the exit codes and saving. A kill, a power loss or a failing disk leaves the old file or the whole sheet.

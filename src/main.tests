@@ -1,5 +1,7 @@
 // These tests run the real main on a simulated machine.
-import server/scenarios { CommandResult, read_file, run_command }
+import server/scenarios {
+  CommandResult, check_all_or_nothing, read_file, run_command, start_command,
+}
 
 fn with_tool(scene: fn()) {
   scenarios.run(main, autostart: false, files: [("old.svg", "old")], scene)
@@ -118,5 +120,19 @@ test "a file that can't be saved is reported" with scenarios {
       exit_code: 1,
       stderr: "kites: \"missing/a.svg\": no such file or folder\n",
     }
+  })
+}
+
+test "whatever fails, a saved file is the old one or the whole sheet" with scenarios {
+  set_time_limit(120s)
+  file = each("old.svg", "new.svg")
+  with_tool(() => check_all_or_nothing("-n 5 -s 1 -o {file}"))
+}
+
+test "a reader that goes away ends it quietly" with scenarios {
+  with_tool(() => {
+    process = start_command("-n 5 -s 1")
+    process.close_output()
+    expect process.wait_for_exit(1m) == 141 and process.stderr() == ""
   })
 }

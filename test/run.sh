@@ -14,3 +14,9 @@ code=0
 "$PROGRAM" --size 11 2> error || code=$?
 test "$code" -eq 2
 grep -q -- --size error
+
+# A sheet that's printed to a full disk is reported.
+code=0
+"$PROGRAM" --size 5 > /dev/full 2> error || code=$?
+test "$code" -eq 1
+grep -q 'the disk is full' error
