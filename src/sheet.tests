@@ -22,6 +22,13 @@ test "the windsock fills a stripe for each grade" {
   expect sign.text().count("#ee5a24") == stripes and sign.text().contains(">{level.title}<")
 }
 
+test "the windsock hangs lower in a lighter wind, and is level in a storm" {
+  (level, degrees) =
+    each((Grade.calm, 42), (Grade.breezy, 28), (Grade.gusty, 14), (Grade.stormy, 0))
+
+  expect grade_sign(maker.make(level.usual, level, 1)).text().contains("rotate({degrees})")
+}
+
 test "the answer appears only where it's asked for" {
   (place, strings, keys) =
     each((AnswerPlace.corner, 5, 1), (AnswerPlace.hidden, 0, 0), (AnswerPlace.full, 5, 0))
