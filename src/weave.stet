@@ -1,5 +1,8 @@
 // Proposes the answer to a puzzle. It covers the grid with short paths, and then joins and reroutes
 // them until a few long strings are left. `Puzzle.check` decides whether the result is a puzzle.
+//
+// A seed has to make the same puzzle in every build. So this draws only with `below` and `float`,
+// which are among the calls that `random` promises not to change between releases.
 import random { Rng }
 import ./grid { Cell, Side, are_neighbors }
 import ./puzzle { KiteString, visits }
@@ -31,11 +34,13 @@ fn short_paths(side: Side, edit rng: Rng) -> List<KiteString> {
   var paths = List<KiteString>()
   var free = List.filled_by(side * side, at => Cell { row: at / side, column: at % side })
   while free.pop() is some(cell) {
-    if rng.choice(free.filter(other => are_neighbors(cell, other))) is some(partner) {
+    neighbors = free.filter(other => are_neighbors(cell, other))
+    if neighbors.is_empty() {
+      paths.push([cell])
+    } else {
+      partner = neighbors[rng.below(neighbors.size)]
       free.retain(other => other != partner)
       paths.push([cell, partner])
-    } else {
-      paths.push([cell])
     }
   }
 
@@ -51,13 +56,13 @@ fn try_move(edit strings: List<KiteString>, string_count: Size, edit rng: Rng) {
   claim every cell: Cell { visits(strings, cell) == visits(old strings, cell) }
 
   taker = rng.below(strings.size)
-  if rng.chance(0.5) { turn_around(edit strings, taker) }
+  if flips_heads(edit rng) { turn_around(edit strings, taker) }
   target = random_neighbor(strings[taker][strings[taker].size - 1], edit rng) else return
 
   // No string has the target if it's beyond the grid's edge.
   giver = strings.find_where(string => string.has(target)) else return
   if giver == taker { return }
-  if rng.chance(0.5) { turn_around(edit strings, giver) }
+  if flips_heads(edit rng) { turn_around(edit strings, giver) }
   cut = strings[giver].find(target) else panic("the giver has the target")
 
   // Once there are few enough strings, none may vanish, or be cut to a stub by a longer one.
@@ -66,6 +71,8 @@ fn try_move(edit strings: List<KiteString>, string_count: Size, edit rng: Rng) {
 
   hand_over(edit strings, taker, giver, cut)
 }
+
+fn flips_heads(edit rng: Rng) -> Bool { rng.float() < 0.5 }
 
 fn random_neighbor(cell: Cell, edit rng: Rng) -> Cell? {
   (down, right) = [(-1, 0), (1, 0), (0, -1), (0, 1)][rng.below(4)]
