@@ -10,6 +10,12 @@ test "every grade can be made in each of its sizes" {
   }
 }
 
+// The proofs don't rule out a panic or a search that never ends, and a user can give any seed.
+test "any seed makes a puzzle" (level: Grade, seed: Int) {
+  set_time_limit(120s)
+  expect grade.of(make(level.usual, level, seed)) == level
+}
+
 test "backtracking finds just one routing too" {
   set_time_limit(120s)
   (side, level) = each((5, Grade.calm), (6, Grade.calm), (6, Grade.breezy))
