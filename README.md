@@ -50,7 +50,7 @@ A detour is a step that takes a string farther from its flyer. The grade comes f
 **Checked on every run,** with a proof that no puzzle can be made without passing:
 - Each string stays on the grid and goes from its own kite to its own flyer without a jump.
 - Every cell belongs to exactly one string.
-- No kite starts on or next to its flyer.
+- No kite starts in its flyer's cell, or in one that shares a side with it. They may touch at a corner.
 - Every string covers at least four cells, and there's one pair fewer than the size.
 - The puzzle has the size and the grade that were asked for.
 
