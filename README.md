@@ -52,7 +52,7 @@ A detour is a step that takes a string farther from its flyer. The grade comes f
 - Every cell belongs to exactly one string.
 - No kite starts in its flyer's cell, or in one that shares a side with it. They may touch at a corner.
 - Every string covers at least four cells, and there's one pair fewer than the size.
-- The puzzle has the size and the grade that were asked for.
+- The puzzle has the size and the grade that the maker was asked for. Passing the options on to it is only tested.
 
 **Also proved:**
 - No kite is in a lower row than its flyer.
@@ -65,7 +65,7 @@ The proofs stop at the puzzle, before it's drawn. They cover the runs that make 
 
 **Only tested:**
 - The sweep's exact count. One that was too high would only throw good puzzles away. It's compared with backtracking up to 6 by 6, and up to 10 by 10 with a second counter for several pairs and the published counts for one.
-- The search finishes, in every grade and size.
+- The search finishes without a panic, in every grade and size, and on generated seeds in each grade's usual size.
 - A grade, a size and a seed give the same puzzle as in earlier builds. test/known_seeds.sh holds twenty seeds of every grade and size to their puzzles.
 - The sheet shows the checked puzzle, its answer and its grade. test/solve_sheets.py reads them back from the SVG in every grade and size, and confirms with a solver of its own that there's no other routing.
 - What a reader sees. test/look_at_sheets.py checks the grid's lines, the kites and flyers, the strings' colors, the legend and where each part lands on the page, in every size and place for the answer. It doesn't measure text. The artwork is compared with src/golden/stormy.svg, which was checked by eye.
