@@ -1,10 +1,7 @@
 # Notes
 
 ## Open questions
-- The spec says that no pair starts in "neighboring cells". Here those are cells that share a side, so a kite may touch its flyer at a corner, as A does in `--grade breezy --size 6 --seed 131`. That's about 1 puzzle in 100, and 6 in 100 for gusty at size 7. Should corners count too? Those seeds would then make other puzzles, against rule 7.
-- The spec asks for "a key". That could be a legend of who flies which kite, or the answer, so the sheet has both.
-- The spec doesn't say what a detour is. Here it's a step that takes a string farther from its flyer, counted in rows plus columns.
-- The spec says only that the grid is small. Here it's a square of 5 to 10 cells a side: a smaller one has no room for long strings, and a larger one leaves little room to draw on an A5 page.
+None.
 
 ## Rules that must always hold
 1. Each string runs from its own kite to its own flyer, through cells that share a side.
@@ -14,6 +11,10 @@
 5. The sheet shows the puzzle that was checked, and its answer key solves that puzzle.
 6. The grade follows from the detours that the answer needs, and more detours never earn an easier grade.
 7. A grade, a size and a seed give the same puzzle in every build, since its answer may be printed weeks later.
+8. No puzzle is in a book twice, even turned or mirrored, whatever its letters and whichever end of a pair is the kite.
+9. The page that a puzzle points to has, under that puzzle's number, the answer that solves it.
+10. A book's puzzle is the one that its printed grade, size and seed make alone.
+11. Two books never mix: a folder that holds anything is left untouched.
 
 ## Other rules
 - A kite is never in a lower row than its flyer.
@@ -22,3 +23,10 @@
 - A size with no grade is calm at 5 and 6, breezy at 7, gusty at 8, and stormy at 9 and 10.
 - A grade in a size that it doesn't come in is refused as a wrong option.
 - Any 64-bit integer is a seed, and a random one is below 1,000,000.
+- Only cells that share a side are neighbors, so a kite may touch its flyer at a corner.
+- The spec's "key" is both a legend of who flies which kite and the answer.
+- A count or a size in a book's list is plain digits, with no sign.
+- A hidden file counts as something in a book's folder. Of two runs that save in one folder at once, the second waits, and then finds that it isn't empty.
+- A folder that was made for a book stays, empty, if saving fails. If only printing the contents fails, the book stays too.
+- A festival's name keeps its spaces, and may start with a dash. Any Unicode white space counts as a space, and a name that isn't UTF-8 is refused.
+- The name goes between the bunting and the page's heading, which shrinks to make room. A long name is set smaller.

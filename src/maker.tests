@@ -65,7 +65,7 @@ test "a seed makes the puzzle that it always has" {
   expect picture(make(side, level, seed)) == expected
 }
 
-// NOTES.md asks the owner about this. Kite A is above and to the right of its flyer.
+// Only cells that share a side are neighbors. Kite A is above and to the right of its flyer.
 test "a kite may touch its flyer at a corner" {
   expect picture(make(6, :breezy, 131)) == "CeeeDE ceddde ceeeee cAaaaa aBbbba aaaaaa"
 }
