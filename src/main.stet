@@ -1,6 +1,7 @@
-// kites [--grade GRADE] [--size N] [--seed N] [--answer PLACE] [-o FILE]
+// kites [--grade GRADE] [--size N] [--seed N] [--answer PLACE] [--title TEXT] [-o FILE]
 import cli
 import io
+import ./festival { Name }
 import ./grade { Grade }
 import ./grid { Side }
 import ./maker
@@ -8,11 +9,12 @@ import ./sheet
 
 // Makes a puzzle in which each kite has to be joined to its flyer, and draws it as SVG.
 data Options {
-  grade: Grade?,                        // how winding the strings are
-  size: GridSize?,                      // squares along each side
-  seed: Int?,                           // repeat a puzzle, given its --grade and --size too
+  grade: Grade?,  // how winding the strings are
+  size: GridSize?,  // squares along each side
+  seed: Int?,  // repeat a puzzle, given its --grade and --size too
   answer: sheet.AnswerPlace = :corner,  // where to show the answer
-  out: cli.File?,                       // save the SVG here instead of printing it
+  title: cli.AnyText?,  // head every page with the festival's name (1 to 40 characters)
+  out: cli.File?,  // save the SVG here instead of printing it
 }
 
 Options is cli.Cli {
@@ -20,6 +22,7 @@ Options is cli.Cli {
   size as "-n --size",
   seed as "-s --seed",
   answer as "-a --answer",
+  title as "--title TEXT",
   out as "-o --out"
 }
 
@@ -42,21 +45,27 @@ fn grade_and_side(wanted: Grade?, size: GridSize?) -> (Grade, Side) {
   }
 }
 
+fn wrong_option(message: LogLine) -> cli.Error { cli.invalid("kites", message) }
+
+fn festival_name(title: cli.AnyText?) -> Name? {
+  Name.read((try title).text()) else fail wrong_option(
+    "--title takes 1 to 40 characters, not all spaces, and no control characters or others that SVG can't hold"
+  )
+}
+
 fn main() -> u8 {
   options = cli.read<Options>("kites") catch e { return cli.report(e) }
+  name = festival_name(options.title) catch e { return cli.report(e) }
   (level, side) = grade_and_side(options.grade, options.size)
   if not level.comes_in(side) {
     return cli.report(
-      cli.invalid(
-        "kites",
-        "a {level} puzzle needs a --size from {level.smallest} to {level.largest}",
-      )
+      wrong_option("a {level} puzzle needs a --size from {level.smallest} to {level.largest}")
     )
   }
 
   // The seed is printed on the sheet, so a random one is short enough to type.
   seed = options.seed else Random.below(1_000_000)
-  svg = sheet.draw(maker.make(side, level, seed), seed, options.answer)
+  svg = sheet.draw(maker.make(side, level, seed), seed, options.answer, name)
   io.save_or_print(options.out?.path(), add => add(svg)) catch e {
     return io.report(1, "kites: {e}")
   }

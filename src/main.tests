@@ -22,6 +22,20 @@ test "--answer changes the drawing and not the puzzle" with scenarios {
   })
 }
 
+test "--title heads a sheet, which keeps its own title" with scenarios {
+  (title, escaped) =
+    each(("Wind & Wings <Île de Ré>", "Wind &amp; Wings &lt;Île de Ré&gt;"), ("-Aloft-", "-Aloft-"))
+
+  with_tool(() => {
+    page = run_command("-n 5 -s 3 --title '{title}'").stdout
+    expect page.contains(">{escaped}</text>") and page.contains(">Untangle the Kite Strings</text>")
+
+    // All that's below the head is as it would be without the name.
+    plain = run_command("-n 5 -s 3").stdout
+    expect page.cut_text("<g id=\"puzzle\"").1 == plain.cut_text("<g id=\"puzzle\"").1
+  })
+}
+
 test "it saves what it would print" with scenarios {
   with_tool(() => {
     expect run_command("-n 5 -s 1 -o old.svg") == CommandResult {}
@@ -105,6 +119,10 @@ test "a wrong command line is refused, and nothing is saved" with scenarios {
     ("--seed many", "--seed"),
     ("--grade windy", "--grade"),
     ("--grade stormy --size 5", "a stormy puzzle needs a --size from 9 to 10"),
+    ("--seed 1 --title 'The Thirty-First Great Northern Kite Fair'", "1 to 40 characters"),
+    ("--title ''", "1 to 40 characters"),
+    ("--title '  '", "not all spaces"),
+    ("--title 'Kite\tDay'", "no control characters"),
   )
 
   with_tool(() => {

@@ -1,10 +1,12 @@
 // Lays a puzzle out as an A5 page of SVG, at five units to the millimeter.
 import markup
 import ./board
+import ./festival { Name }
 import ./figures
 import ./grade { Grade }
 import ./puzzle { Puzzle }
 
+const title = "Untangle the Kite Strings"
 const board_width = 600
 const key_width = 150
 
@@ -14,29 +16,56 @@ pub type AnswerPlace =
   | hidden  // nowhere
   | full    // on the puzzle's own grid
 
-pub fn draw(puzzle: Puzzle, seed: Int, answer: AnswerPlace) -> Text {
+pub fn draw(puzzle: Puzzle, seed: Int, answer: AnswerPlace, name: Name? = none) -> Text {
   (main_grid, corner): (Html, Html) = match answer {
     :corner => (board.unsolved(puzzle, board_width), corner_key(puzzle))
     :hidden => (board.unsolved(puzzle, board_width), "")
     :full => (board.solved(puzzle, board_width), "")
   }
 
-  page: Html = """
-    <svg xmlns="http://www.w3.org/2000/svg" width="148mm" height="210mm" viewBox="0 0 740 1050" font-family="'Trebuchet MS', Helvetica, Arial, sans-serif" fill="#23324a">
-    <title>Untangle the Kite Strings</title>
-    {scenery()}
-    <text x="370" y="98" font-size="42" font-weight="bold" text-anchor="middle">Untangle the Kite Strings</text>
-    <text x="370" y="128" font-size="16" text-anchor="middle">Join each kite to its flyer with a string that goes up, down, left and right.</text>
-    <text x="370" y="149" font-size="16" text-anchor="middle">Strings never cross, and every square holds exactly one.</text>
+  instructions = [
+    "Join each kite to its flyer with a string that goes up, down, left and right.",
+    "Strings never cross, and every square holds exactly one.",
+  ]
+
+  page("""
+    {head(name, title, instructions)}
     <g id="puzzle" transform="translate(70 168)">{main_grid}</g>
     <g id="legend" transform="translate(70 780)">{legend(puzzle.answer.size)}</g>
     <g id="grade" transform="translate(70 915)">{grade_sign(puzzle)}</g>
     {corner}
     <text x="70" y="1022" font-size="13">{puzzle.side} × {puzzle.side}, seed {seed}</text>
+    """)
+}
+
+fn page(contents: Html) -> Text {
+  svg: Html = """
+    <svg xmlns="http://www.w3.org/2000/svg" width="148mm" height="210mm" viewBox="0 0 740 1050" font-family="'Trebuchet MS', Helvetica, Arial, sans-serif" fill="#23324a">
+    <title>{title}</title>
+    {scenery()}
+    {contents}
     </svg>
     """
 
-  page.xml() + "\n"
+  svg.xml() + "\n"
+}
+
+// Draws a heading and the lines below it. They close up to make room for a festival's name.
+fn head(name: Name?, heading: Str, lines: [Str]) -> Html {
+  (size, heading_y, lines_y) = if name is none { (42, 98, 128) } else { (30, 114, 136) }
+  var drawing: Html = if name is some(given) { "{given.draw()}\n" } else { "" }
+  drawing.add("""
+    <text x="370" y="{heading_y}" font-size="{size}" font-weight="bold" text-anchor="middle">{heading}</text>
+    """)
+
+  for index, line in lines {
+    drawing.add("""
+
+      <text x="370" y="{lines_y + 21 * index}" font-size="16" text-anchor="middle">{line}</text>
+      """)
+  }
+
+  drawing
 }
 
 fn corner_key(puzzle: Puzzle) -> Html {
