@@ -1,6 +1,7 @@
-// Lays a puzzle out as an A5 page of SVG, at five units to the millimeter.
+// Lays out single sheets and a book's pages as A5 pages of SVG, at five units to the millimeter.
 import markup
 import ./board
+import ./book { AnswerPage, Book, Entry }
 import ./festival { Name }
 import ./figures
 import ./grade { Grade }
@@ -9,12 +10,15 @@ import ./puzzle { Puzzle }
 const title = "Untangle the Kite Strings"
 const board_width = 600
 const key_width = 150
+const book_answer_width = 250
 
 // Where the sheet shows the answer.
 pub type AnswerPlace =
   | corner  // small and upside down, below the puzzle
   | hidden  // nowhere
   | full    // on the puzzle's own grid
+
+pub data Page { number: Int, svg: Text }
 
 pub fn draw(puzzle: Puzzle, seed: Int, answer: AnswerPlace, name: Name? = none) -> Text {
   (main_grid, corner): (Html, Html) = match answer {
@@ -23,19 +27,67 @@ pub fn draw(puzzle: Puzzle, seed: Int, answer: AnswerPlace, name: Name? = none) 
     :full => (board.solved(puzzle, board_width), "")
   }
 
+  page(puzzle_contents(puzzle, seed, name, main_grid, corner))
+}
+
+// Returns all of a book's pages, in order.
+pub fn draw_book(book: Book, name: Name?) -> List<Page> {
+  book.entries.map(entry => puzzle_page(entry, name))
+    + book.answer_pages.map(answers => answer_page(answers, name))
+}
+
+fn puzzle_page(entry: Entry, name: Name?) -> Page {
+  puzzle = entry.choice.puzzle
+  corner: Html = """
+    <g id="number" transform="translate(670 915)" text-anchor="end">
+    <text y="26" font-size="28" font-weight="bold">Puzzle {entry.number}</text>
+    <text y="49" font-size="15">Answer on page {entry.answer_page}</text>
+    </g>
+    """
+
+  main_grid = board.unsolved(puzzle, board_width)
+  numbered_page(entry.page, puzzle_contents(puzzle, entry.choice.seed, name, main_grid, corner))
+}
+
+// The answers are in two columns, and read across and then down.
+fn answer_page(answers: AnswerPage, name: Name?) -> Page {
+  var contents = head(name, "Answers", [title])
+  for index, entry in answers.entries {
+    contents.add("""
+
+      <g id="answer-{entry.number}" transform="translate({95 + index % 2 * 300} {176 + index / 2 * 285})">
+      <text y="-8" font-size="16" font-weight="bold">Puzzle {entry.number}, page {entry.page}</text>
+      {board.answer_key(entry.choice.puzzle, book_answer_width)}
+      </g>
+      """)
+  }
+
+  numbered_page(answers.page, contents)
+}
+
+fn numbered_page(number: Int, contents: Html) -> Page {
+  svg = page("""
+    {contents}
+    <text id="page" x="670" y="1022" font-size="15" font-weight="bold" text-anchor="end">Page {number}</text>
+    """)
+
+  Page { number, svg }
+}
+
+fn puzzle_contents(puzzle: Puzzle, seed: Int, name: Name?, main_grid: Html, corner: Html) -> Html {
   instructions = [
     "Join each kite to its flyer with a string that goes up, down, left and right.",
     "Strings never cross, and every square holds exactly one.",
   ]
 
-  page("""
+  """
     {head(name, title, instructions)}
     <g id="puzzle" transform="translate(70 168)">{main_grid}</g>
     <g id="legend" transform="translate(70 780)">{legend(puzzle.answer.size)}</g>
     <g id="grade" transform="translate(70 915)">{grade_sign(puzzle)}</g>
     {corner}
     <text x="70" y="1022" font-size="13">{puzzle.side} × {puzzle.side}, seed {seed}</text>
-    """)
+    """
 }
 
 fn page(contents: Html) -> Text {
