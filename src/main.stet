@@ -1,20 +1,29 @@
 // kites [--grade GRADE] [--size N] [--seed N] [--answer PLACE] [--title TEXT] [-o FILE]
+// kites --book LIST --out FOLDER [--seed N] [--first-page N] [--title TEXT]
 import cli
 import io
+import ./book { Book }
+import ./book_folder { NotEmpty }
+import ./book_list
 import ./festival { Name }
 import ./grade { Grade }
 import ./grid { Side }
 import ./maker
 import ./sheet
 
-// Makes a puzzle in which each kite has to be joined to its flyer, and draws it as SVG.
+// Makes a puzzle in which each kite has to be joined to its flyer, or a book of them, as SVG.
 data Options {
   grade: Grade?,  // how winding the strings are
   size: GridSize?,  // squares along each side
-  seed: Int?,  // repeat a puzzle, given its --grade and --size too
-  answer: sheet.AnswerPlace = :corner,  // where to show the answer
+  seed: Int?,  // repeat a puzzle, given its --grade and --size too, or start a book from it
+  answer: sheet.AnswerPlace?,  // where to show the answer, which is in the corner by default
   title: cli.AnyText?,  // head every page with the festival's name (1 to 40 characters)
-  out: cli.File?,  // save the SVG here instead of printing it
+
+  // make a book of 1 to 24 puzzles, with answers at the back. LIST has grades, each with an
+  // optional count and size, as in 3xcalm:5,breezy,2xstormy
+  book: Text?,
+  first_page: book.FirstPage?,  // number a book's pages from here, instead of from 1
+  out: cli.File?,  // save the SVG here instead of printing it. A book needs a new or empty folder
 }
 
 Options is cli.Cli {
@@ -23,6 +32,7 @@ Options is cli.Cli {
   seed as "-s --seed",
   answer as "-a --answer",
   title as "--title TEXT",
+  book as "--book LIST",
   out as "-o --out"
 }
 
@@ -53,21 +63,55 @@ fn festival_name(title: cli.AnyText?) -> Name? {
   )
 }
 
-fn main() -> u8 {
-  options = cli.read<Options>("kites") catch e { return cli.report(e) }
-  name = festival_name(options.title) catch e { return cli.report(e) }
+// The seed is printed on the sheet, so a random one is short enough to type.
+fn seed_or_random(given: Int?) -> Int { given else Random.below(1_000_000) }
+
+fn make_sheet(options: Options, name: Name?) {
+  if options.first_page is not none { fail wrong_option("--first-page can only go with --book") }
+
   (level, side) = grade_and_side(options.grade, options.size)
   if not level.comes_in(side) {
-    return cli.report(
-      wrong_option("a {level} puzzle needs a --size from {level.smallest} to {level.largest}")
+    fail wrong_option("a {level} puzzle needs a --size from {level.smallest} to {level.largest}")
+  }
+
+  seed = seed_or_random(options.seed)
+  svg = sheet.draw(maker.make(side, level, seed), seed, options.answer else :corner, name)
+  io.save_or_print(options.out?.path(), add => add(svg))
+}
+
+fn make_book(list: Str, options: Options, name: Name?) {
+  if options.grade is not none or options.size is not none or options.answer is not none {
+    fail wrong_option(
+      "--book can't go with --grade, --size or --answer, only with --out, --seed, --first-page and --title"
     )
   }
 
-  // The seed is printed on the sheet, so a random one is short enough to type.
-  seed = options.seed else Random.below(1_000_000)
-  svg = sheet.draw(maker.make(side, level, seed), seed, options.answer, name)
-  io.save_or_print(options.out?.path(), add => add(svg)) catch e {
-    return io.report(1, "kites: {e}")
+  folder = options.out?.path() else fail wrong_option("--book needs --out FOLDER")
+  requests = book_list.parse(list) catch mistake { fail wrong_option(mistake.message()) }
+
+  made = Book(requests, seed_or_random(options.seed), options.first_page else 1)
+  book_folder.save(folder, sheet.draw_book(made, name))
+  io.with_stdout(add => add(made.contents()))
+}
+
+fn run() {
+  options = cli.read<Options>("kites")
+  name = festival_name(options.title)
+  if options.book is some(list) {
+    make_book(list, options, name)
+  } else {
+    make_sheet(options, name)
+  }
+}
+
+fn main() -> u8 {
+  run() catch e {
+    return match e {
+      cli.Error(wrong) => cli.report(wrong)
+      io.Error(failure) => io.report(1, "kites: {failure}")
+      NotEmpty(_) =>
+        io.report(1, "kites: the --out folder must be empty, so that two books never mix")
+    }
   }
 
   0

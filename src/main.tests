@@ -1,6 +1,7 @@
 // These tests run the real main on a simulated machine.
 import server/scenarios {
-  CommandResult, check_all_or_nothing, read_file, run_command, start_command,
+  CommandResult, check_all_or_nothing, check_concurrent, main_host, read_file, run_command,
+  start_command,
 }
 
 fn with_tool(scene: fn()) {
@@ -152,5 +153,147 @@ test "a reader that goes away ends it quietly" with scenarios {
     process = start_command("-n 5 -s 1")
     process.close_output()
     expect process.wait_for_exit(1m) == 141 and process.stderr() == ""
+  })
+}
+
+// Returns the numbers of the pages that are saved in the folder `book`.
+fn saved_pages() -> List<Int> {
+  List.filled_by(1000, number => number).filter(number => saved_page(number) is not none)
+}
+
+fn saved_page(number: Int) -> Text? { read_file("book/page-{number.zero_pad(3)}.svg") }
+
+test "a book is saved, and then its contents are printed" with scenarios {
+  set_time_limit(120s)
+  (arguments, first, last, contents) = each(
+    (
+      "--book calm,breezy,gusty,stormy --seed 2027 --title 'Wind & Wings <Île de Ré>'",
+      1,
+      5,
+      """
+        1. calm, size 6, seed 2027, detours 4, page 1, answer on page 5
+        2. breezy, size 7, seed 2028, detours 7, page 2, answer on page 5
+        3. gusty, size 8, seed 2029, detours 13, page 3, answer on page 5
+        4. stormy, size 9, seed 2030, detours 17, page 4, answer on page 5
+        """,
+    ),
+    (
+      "--book gusty:7,2xbreezy:8,2xbreezy:6,2xcalm --seed 50 --first-page 12",
+      12,
+      20,
+      """
+        1. calm, size 6, seed 55, detours 4, page 12, answer on page 19
+        2. calm, size 6, seed 56, detours 4, page 13, answer on page 19
+        3. breezy, size 6, seed 53, detours 5, page 14, answer on page 19
+        4. breezy, size 8, seed 52, detours 5, page 15, answer on page 19
+        5. breezy, size 6, seed 54, detours 6, page 16, answer on page 19
+        6. breezy, size 8, seed 51, detours 9, page 17, answer on page 19
+        7. gusty, size 7, seed 50, detours 11, page 18, answer on page 20
+        """,
+    ),
+    (
+      "--book 4xcalm:5,breezy --seed 4766",
+      1,
+      6,
+      """
+        1. calm, size 5, seed 4766, detours 3, page 1, answer on page 6
+        2. calm, size 5, seed 4767, detours 3, page 2, answer on page 6
+        3. calm, size 5, seed 4769, detours 3, page 3, answer on page 6
+        4. calm, size 5, seed 4771, detours 3, page 4, answer on page 6
+        5. breezy, size 7, seed 4772, detours 6, page 5, answer on page 6
+        """,
+    ),
+    (
+      "--book 3xcalm --seed 9223372036854775806 --first-page 900",
+      900,
+      903,
+      """
+        1. calm, size 6, seed 9223372036854775806, detours 4, page 900, answer on page 903
+        2. calm, size 6, seed 9223372036854775807, detours 4, page 901, answer on page 903
+        3. calm, size 6, seed 0, detours 4, page 902, answer on page 903
+        """,
+    ),
+  )
+
+  with_tool(() => {
+    expect run_command("{arguments} --out book") == CommandResult { stdout: "{contents}\n" }
+    expect saved_pages() == List.filled_by(last - first + 1, index => first + index)
+  })
+}
+
+test "the saved pages are the book's, with its title" with scenarios {
+  pages = sheet.draw_book(Book(book_list.parse("2xcalm:5"), 3, 7), Name.read("Kite Day"))
+  with_tool(() => {
+    expect run_command("--book 2xcalm:5 -s 3 --first-page 7 --title 'Kite Day' -o book").exit_code
+      == 0
+    expect pages.all(page => saved_page(page.number) == page.svg)
+  })
+}
+
+test "with no seed, each run makes a new book" with scenarios {
+  with_tool(() => {
+    runs = List.filled_by(3, index => run_command("--book calm:5 -o book{index}"))
+    expect runs.all(done => done.exit_code == 0) and Set.of(runs.map(done => done.stdout)).size > 1
+  })
+}
+
+test "a second book is refused, and the first is left untouched" with scenarios {
+  with_tool(() => {
+    expect run_command("--book 2xcalm:5 --seed 9 --out book").exit_code == 0
+    before = saved_pages().map(number => saved_page(number))
+    expect run_command("--book calm --seed 1 --out book") == CommandResult {
+      exit_code: 1,
+      stderr: "kites: the --out folder must be empty, so that two books never mix\n",
+    }
+
+    expect saved_pages().map(number => saved_page(number)) == before
+  })
+}
+
+test "two books that are saved at once don't mix, even with different page numbers" with scenarios {
+  set_time_limit(120s)
+  with_tool(() => {
+    check_concurrent("--book calm:5 -s 1 -o book", "--book calm:5 -s 2 --first-page 5 -o book")
+  })
+}
+
+test "a book can't be saved in a file" with scenarios {
+  with_tool(() => {
+    refusal = run_command("--book calm:5 -o old.svg")
+    expect refusal.exit_code == 1 and refusal.stdout == "" and refusal.stderr.contains("old.svg")
+    expect read_file("old.svg") == "old"
+  })
+}
+
+test "if the disk fills up partway, no pages are left and no contents are printed" with scenarios {
+  with_tool(() => {
+    // There's room for the first page.
+    main_host().edit_disk(disk => { disk.free_bytes = 20_000 })
+    failed = run_command("--book 3xcalm:5 -s 1 -o book")
+    expect failed.exit_code == 1 and failed.stdout == "" and failed.stderr.contains("page-002.svg")
+    expect saved_pages().is_empty()
+  })
+}
+
+test "wrong options for a book are refused, and nothing is written" with scenarios {
+  (arguments, message) = each(
+    ("--book 20xcalm,5xbreezy --out book", "1 to 24 puzzles"),
+    ("--book calm,stormy:8 --out book", "a stormy puzzle needs a size from 9 to 10"),
+    ("--book 0xcalm --out book", "calm, breezy, gusty or stormy"),
+    ("--book '' --out book", "3xcalm:5,breezy"),
+    ("--book calm --title ' ' --out book", "1 to 40 characters"),
+    ("--book calm", "--book needs --out FOLDER"),
+    ("--book calm --grade calm --out book", "can't go with --grade, --size or --answer"),
+    ("--book calm --size 6 --out book", "can't go with --grade, --size or --answer"),
+    ("--book calm --answer corner --out book", "can't go with --grade, --size or --answer"),
+    ("--book calm --first-page 0 --out book", "1 to 900"),
+    ("--book calm --first-page 901 --out book", "1 to 900"),
+    ("--first-page 1 --out book", "--first-page can only go with --book"),
+  )
+
+  with_tool(() => {
+    refusal = run_command(arguments)
+    expect refusal.exit_code == 2 and refusal.stdout == "" and refusal.stderr.contains(message)
+    expect main_host().edit_disk(disk => not disk.is_folder("book") and not disk.files.has("book"))
   })
 }
