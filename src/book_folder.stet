@@ -6,6 +6,10 @@ pub type NotEmpty {}
 
 // Makes the folder if it's missing. If a page can't be saved, those before it are removed.
 pub fn save(folder: Path, pages: [Page]) {
+  // Nothing is saved or removed unless the folder was found empty.
+  claim before io.save_new(_, _, _) { io.list_names(folder) returned [] }
+  claim before io.remove(_, _) { io.list_names(folder) returned [] }
+
   io.make_folders(folder)
 
   // Without this, two runs could both find the folder empty.

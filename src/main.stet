@@ -80,6 +80,9 @@ fn make_sheet(options: Options, name: Name?) {
 }
 
 fn make_book(list: Str, options: Options, name: Name?) {
+  // The contents are only printed once every page is saved.
+  claim before io.with_stdout(_) { book_folder.save returned _ }
+
   if options.grade is not none or options.size is not none or options.answer is not none {
     fail wrong_option(
       "--book can't go with --grade, --size or --answer, only with --out, --seed, --first-page and --title"
