@@ -1,6 +1,6 @@
 # Untangle the Kite Strings
 
-Makes connect-the-pairs puzzles for a kite festival's program. Each kite has to reach its flyer along a string that crosses no other, and the strings fill the grid. The result is an A5 page of SVG, with the puzzle, a legend, a grade and an answer key. Pairs share a letter as well as a color, so it also works in black and white.
+Makes connect-the-pairs puzzles for a kite festival's program. Each kite has to reach its flyer along a string that crosses no other, and the strings fill the grid. The result is an A5 page of SVG, with the puzzle, a legend, a grade and an answer key. Pairs share a letter as well as a color, so it also works in black and white. It can also make a program's whole puzzle section, as a book with the answers at the back.
 
 ## Running it
 
@@ -8,6 +8,7 @@ Makes connect-the-pairs puzzles for a kite festival's program. Each kite has to 
     tmp/main -o puzzle.svg
     tmp/main --grade stormy --size 10 --seed 1 --answer hidden -o page.svg
     tmp/main --grade stormy --size 10 --seed 1 --answer full -o answer.svg
+    tmp/main --book 3xcalm:5,breezy,2xstormy --title 'Wind & Wings' --out book
 
 | Option | What it sets | If it's left out |
 |-|-|-|
@@ -15,9 +16,12 @@ Makes connect-the-pairs puzzles for a kite festival's program. Each kite has to 
 | `-n`, `--size` | the squares along each side, from 5 to 10. There's one pair fewer than that | the grade's usual size |
 | `-s`, `--seed` | which puzzle to make. The same grade, size and seed, which are all on the sheet, give the same puzzle | a random seed |
 | `-a`, `--answer` | where the answer goes: small and upside down in the `corner`, on the `full` grid, or `hidden` | `corner` |
-| `-o`, `--out` | the file to save, which replaces any that's there | the SVG is printed |
+| `--title` | the festival's name, at the head of every page. It has 1 to 40 characters (code points), not all spaces, and no control characters or others that SVG can't hold | no name |
+| `--book` | the puzzles of a [book](#making-a-book) | a single sheet |
+| `--first-page` | the number of a book's first page, from 1 to 900 | 1 |
+| `-o`, `--out` | the file to save, which replaces any that's there, or a book's folder | a single sheet is printed |
 
-It exits with 2 for a wrong option, and with 1 if it can't write the sheet. If it prints to a pipe whose reader has gone, it ends quietly with 141.
+It exits with 2 for a wrong option, and with 1 if it can't write the sheet or the book. If it prints to a pipe whose reader has gone, it ends quietly with 141.
 
 A detour is a step that takes a string farther from its flyer. The grade comes from the detours of all the strings together:
 
@@ -28,12 +32,27 @@ A detour is a step that takes a string farther from its flyer. The grade comes f
 | gusty | 10 to 15 | 7 to 10 | 8 |
 | stormy | 16 or more | 9 and 10 | 9 |
 
+## Making a book
+
+`--book LIST --out FOLDER` makes 1 to 24 puzzles. LIST has entries between commas, without spaces. An entry is a grade, with an optional count before it and an optional size after it, so `3xcalm:5,breezy` is three calm puzzles of size 5 and a breezy one in its usual size. `--book` can't go with `--grade`, `--size` or `--answer`.
+
+- **Choosing.** The puzzles are chosen in the list's order. The first has `--seed` or a random seed, and each later one has the next seed up, with 0 after the largest. A seed is skipped if its puzzle repeats one that's been chosen: that is, if turning or mirroring the grid, or neither, puts its pairs on the same squares, whatever their letters and whichever end is the kite.
+- **Numbering.** They're numbered from 1, fewest detours first. Ties go to the smaller size, and then to the one chosen first.
+- **Pages.** Each puzzle has an A5 page that says where its answer is. The answers follow, six to a page. A page is saved under its number, as `page-007.svg`.
+- **The folder** is made if it's missing. If it holds anything, the command leaves it untouched and exits with 1. If saving fails, it removes the pages that it saved, prints no contents and exits with 1. A run that's killed while it saves can leave some files, which have to be removed before the folder is used again.
+
+Once all the pages are saved, it prints the contents, with a line for each puzzle:
+
+    1. calm, size 6, seed 2027, detours 4, page 1, answer on page 5
+
 ## How it works
 
 1. src/weave.stet covers the grid with short paths, and joins and reroutes them into a few long strings.
 2. src/puzzle.stet checks the rules, and asks src/sweep.stet how many routings the strings' ends have. The sweep crosses the grid a cell at a time, tracking which loose ends belong together.
 3. src/maker.stet repeats that until there's just one routing and the grade is right, which usually takes under a second.
-4. src/sheet.stet draws the page.
+4. src/sheet.stet draws the page, and src/festival.stet fits the festival's name on it.
+
+For a book, src/book_list.stet reads the list, src/choice.stet chooses puzzles that src/symmetry.stet doesn't find to be repeats, src/book.stet numbers them and their pages, and src/book_folder.stet saves what src/sheet.stet draws.
 
 ## What's proved, checked and tested
 
@@ -61,12 +80,22 @@ A detour is a step that takes a string farther from its flyer. The grade comes f
 - The grade follows from those detours as the table above says, so more detours never get an easier one.
 - Joining and rerouting never lose a cell or use one twice.
 
-The proofs stop at the puzzle, before it's drawn. They cover the runs that make one, and don't rule out a panic or a search that never ends.
+**Proved of every book:**
+- No puzzle is in it twice, even turned or mirrored.
+- The answer page that a puzzle points to is given that same puzzle under its number, and no page is given another under that number. The answers go six to a page, in order, and no page number is skipped or used twice.
+- Each puzzle is the one that the maker returns for its grade, size and seed.
+- It has one puzzle of the right grade and size for each that's requested. They're numbered from 1, by fewest detours and then by size. Reading the requests from the list is only tested.
+- No page is saved or removed unless the folder was found empty, and the contents are printed only after saving has succeeded.
+
+The proofs stop at the puzzle and the book, before they're drawn or listed in the contents. They cover the runs that make one, and don't rule out a panic or a search that never ends.
 
 **Only tested:**
 - The sweep's exact count. One that was too high would only throw good puzzles away. It's compared with backtracking up to 6 by 6, and up to 10 by 10 with a second counter for several pairs and the published counts for one.
 - The search finishes without a panic, in every grade and size, and on generated seeds in each grade's usual size.
 - A grade, a size and a seed give the same puzzle as in earlier builds. test/known_seeds.sh holds twenty seeds of every grade and size to their puzzles.
 - The sheet shows the checked puzzle, its answer and its grade. test/solve_sheets.py reads them back from the SVG in every grade and size, and confirms with a solver of its own that there's no other routing.
-- What a reader sees. test/look_at_sheets.py checks the grid's lines, the kites and flyers, the strings' colors, the legend and where each part lands on the page, in every size and place for the answer. It doesn't measure text. The artwork is compared with src/golden/stormy.svg, which was checked by eye.
+- What a reader sees. test/look_at_sheets.py checks the grid's lines, the kites and flyers, the strings' colors, the legend and where each part lands on the page, in every size and place for the answer. The artwork is compared with src/golden/stormy.svg, which was checked by eye.
 - The options, the exit codes and saving. A kill, a power loss or a failing disk leaves the old file or the whole sheet.
+- Which seeds a book takes, how its last ties are broken, and what its pages and contents show. test/read_books.py reads books back, up to the largest, and compares them with a plain model that makes each puzzle in a run of its own.
+- Which names are accepted, and that text fits. test/measure_text.py has Chromium, if it's installed, measure sheets and books with wide and tall names, in the page's font and in DejaVu Sans. A name's size is worked out from an estimate of its width, so a far wider font could overrun the page.
+- Saving a book. A write that fails leaves no pages, and two runs at once never mix their books.
