@@ -2,6 +2,7 @@
 import ./book_list { Requests }
 import ./choice { Choice }
 import ./grade
+import ./puzzle { Puzzle }
 import ./symmetry { is_repeat }
 
 const answers_per_page = 6
@@ -23,7 +24,9 @@ pub type Book { pub readonly entries: List<Entry>, pub readonly answer_pages: Li
 
   // The puzzles are numbered from 1, fewest detours first, and then the smaller size.
   claim every i, entry in @entries { entry.number == i + 1 }
-  claim every i in 1..@entries.size { rank(@entries[i - 1].choice) <= rank(@entries[i].choice) }
+  claim every i in 1..@entries.size {
+    may_precede(@entries[i - 1].choice.puzzle, @entries[i].choice.puzzle)
+  }
 
   // The puzzles' pages come first, and then the answers', with no number skipped or used twice.
   claim @entries.size > 0
@@ -43,6 +46,11 @@ pub type Book { pub readonly entries: List<Entry>, pub readonly answer_pages: Li
       1 <= shown.number <= @entries.size and shown == @entries[shown.number - 1]
     }
   }
+
+spec fn may_precede(a: Puzzle, b: Puzzle) -> Bool {
+  grade.total_detours(a) < grade.total_detours(b)
+    or grade.total_detours(a) == grade.total_detours(b) and a.side <= b.side
+}
 
 pub fn Book.new(requests: Requests, first_seed: Int, first_page: FirstPage) -> Book {
   claim result.entries.size == requests.size and result.entries[0].page == first_page
