@@ -1,7 +1,9 @@
 # Notes
 
 ## Open questions
-None.
+A *favorite* is an entry in a book's list that has its own seed. The ticket that added them doesn't say what happens when one repeats another puzzle. Rules 8 and 12 both have to hold, so are these the answers that you want?
+- Two favorites that are the same puzzle, even turned or mirrored, are refused as a wrong option. The message gives their seeds.
+- Any other entry skips a seed whose puzzle repeats a favorite, even a favorite that's later in the list. So `calm,calm@5 --seed 5` has seeds 6 and 5. Only then does a favorite change the other entries' seeds.
 
 ## Rules that must always hold
 1. Each string runs from its own kite to its own flyer, through cells that share a side.
@@ -15,6 +17,8 @@ None.
 9. The page that a puzzle points to has, under that puzzle's number, the answer that solves it.
 10. A book's puzzle is the one that its printed grade, size and seed make alone.
 11. Two books never mix: a folder that holds anything is left untouched.
+12. A book never has some other puzzle in place of one that was asked for by its seed.
+13. A list without `@` makes the same book as it did before there were favorites, byte for byte.
 
 ## Other rules
 - A kite is never in a lower row than its flyer.
@@ -26,6 +30,7 @@ None.
 - Only cells that share a side are neighbors, so a kite may touch its flyer at a corner.
 - The spec's "key" is both a legend of who flies which kite and the answer.
 - A count or a size in a book's list is plain digits, with no sign.
+- A favorite's seed can't have a plus sign, though `--seed` can. Leading zeros are dropped, and `-0` is 0.
 - A hidden file counts as something in a book's folder. Of two runs that save in one folder at once, the second waits, and then finds that it isn't empty.
 - A folder that was made for a book stays, empty, if saving fails. If only printing the contents fails, the book stays too.
 - A festival's name keeps its spaces, and may start with a dash. Any Unicode white space counts as a space, and a name that isn't UTF-8 is refused.
