@@ -53,15 +53,16 @@ spec fn may_precede(a: Puzzle, b: Puzzle) -> Bool {
 }
 
 pub fn Book.new(requests: Requests, first_seed: Int, first_page: FirstPage) -> Book {
-  claim result.entries.size == requests.size and result.entries[0].page == first_page
+  claim if succeeds {
+    result.entries.size == requests.size and result.entries[0].page == first_page
+  }
 
   // It has the puzzles that were chosen, and only reorders them.
-  claim is_permutation(
-    result.entries.map(entry => entry.choice),
-    choice.choose(requests, first_seed),
-  )
+  claim if succeeds {
+    is_permutation(result.entries.map(entry => entry.choice), choice.choose(requests, first_seed))
+  }
 
-  // The sort is stable, so a tie goes to the puzzle that was chosen first.
+  // The sort is stable, so a tie goes to the puzzle that's earlier in the list.
   choices = choice.choose(requests, first_seed).sorted_by(each_choice => rank(each_choice))
   first_answer_page = first_page + choices.size
   entries = List.filled_by(choices.size, index => Entry {

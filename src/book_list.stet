@@ -4,8 +4,8 @@ import ./grid { Side }
 
 pub const max_puzzles = 24
 
-// One puzzle that's asked for.
-pub data Request { level: Grade, side: Side } where level.comes_in(side)
+// One puzzle that's asked for. A favorite is one that has its own seed.
+pub data Request { level: Grade, side: Side, seed: Int? = none } where level.comes_in(side)
 
 pub type Requests = List<Request> where 1 <= it.size <= max_puzzles
 

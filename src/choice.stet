@@ -18,6 +18,16 @@ pub fn Choice.new(request: Request, seed: Int) -> Choice {
   Choice { seed, puzzle: maker.make(request.side, request.level, seed) }
 }
 
+// Returns the entry of a book's list that asks for this puzzle, such as `calm:5@4766`.
+fn Choice.as_entry(self) -> LogLine { "{grade.of(@puzzle)}:{@puzzle.side}@{@seed}" }
+
+// Two favorites are one puzzle. A book can't have it twice, or another in place of either.
+pub type SameFavorite { earlier: Choice, later: Choice }
+
+pub fn SameFavorite.message(self) -> LogLine {
+  "in --book, {@earlier.as_entry()} and {@later.as_entry()} are the same puzzle, perhaps turned or mirrored. A book can only have it once, so remove one or change its seed"
+}
+
 pub spec fn has_no_repeats(choices: [Choice]) -> Bool {
   every i, a in choices {
     every j, b in choices {
@@ -28,41 +38,72 @@ pub spec fn has_no_repeats(choices: [Choice]) -> Bool {
 
 // Returns a puzzle for each request, in the same order.
 pub fn choose(requests: [Request], first_seed: Int) -> List<Choice> {
-  claim result.size == requests.size and has_no_repeats(result)
-  claim every i, request in requests {
-    result[i].puzzle.side == request.side and grade.of(result[i].puzzle) == request.level
+  claim if succeeds { result.size == requests.size and has_no_repeats(result) }
+  claim if succeeds {
+    every i, request in requests {
+      result[i].puzzle.side == request.side and grade.of(result[i].puzzle) == request.level
+    }
   }
 
-  var chosen = List<Choice>(), seed = first_seed
-  for request in requests {
-    next = first_new_choice(request, seed, chosen)
+  // The favorites go in first, so that the others skip their puzzles wherever they are in the list.
+  var slots = place_favorites(requests), seed = first_seed
+  for i, request in requests {
+    if request.seed is not none { continue }
+    next = first_new_choice(request, seed, slots)
     seed = seed_after(next.seed)
-    chosen.push(next)
+    slots[i] = next
   }
 
-  chosen
+  slots.map(slot => slot else panic("every slot has been filled"))
+}
+
+// Returns a slot for each request, and fills those of the favorites.
+fn place_favorites(requests: [Request]) -> List<Choice?> {
+  var slots = List<Choice?>()
+  for request in requests {
+    favorite = request.seed.map(seed => Choice(request, seed))
+    if favorite is some(later) and find_repeat(later, slots) is some(earlier) {
+      fail SameFavorite { earlier, later }
+    }
+
+    slots.push(favorite)
+  }
+
+  slots
 }
 
 // Tries each seed from this one up. Even the smallest grid has far more puzzles than a book holds.
-fn first_new_choice(request: Request, first_seed: Int, chosen: [Choice]) -> Choice {
+fn first_new_choice(request: Request, first_seed: Int, slots: [Choice?]) -> Choice {
   claim result.puzzle.side == request.side and grade.of(result.puzzle) == request.level
-  claim every earlier in chosen {
-    not is_repeat(result.puzzle, earlier.puzzle) and not is_repeat(earlier.puzzle, result.puzzle)
-  }
+  claim is_new(result, slots)
 
   var seed = first_seed
   loop {
     candidate = Choice(request, seed)
-    if not chosen.any(earlier => symmetry.repeats(candidate.puzzle, earlier.puzzle)) {
-      prove every earlier in chosen { not is_repeat(earlier.puzzle, candidate.puzzle) } by {
-        symmetry.repeating_is_mutual(earlier.puzzle, candidate.puzzle)
-      }
-
-      return candidate
-    }
-
+    if find_repeat(candidate, slots) is none { return candidate }
     seed = seed_after(seed)
   }
+}
+
+spec fn is_new(candidate: Choice, slots: [Choice?]) -> Bool {
+  every slot in slots {
+    if slot is some(other) {
+      not is_repeat(candidate.puzzle, other.puzzle)
+        and not is_repeat(other.puzzle, candidate.puzzle)
+    }
+  }
+}
+
+fn find_repeat(candidate: Choice, slots: [Choice?]) -> Choice? {
+  claim (result is none) == is_new(candidate, slots)
+
+  for slot in slots {
+    other = slot else continue
+    proof symmetry.repeating_is_mutual(other.puzzle, candidate.puzzle)
+    if symmetry.repeats(candidate.puzzle, other.puzzle) { return other }
+  }
+
+  none
 }
 
 fn seed_after(seed: Int) -> Int {

@@ -92,7 +92,10 @@ fn make_book(list: Str, options: Options, name: Name?) {
   folder = options.out?.path() else fail wrong_option("--book needs --out FOLDER")
   requests = book_list.parse(list) catch mistake { fail wrong_option(mistake.message()) }
 
-  made = Book(requests, seed_or_random(options.seed), options.first_page else 1)
+  made = Book(requests, seed_or_random(options.seed), options.first_page else 1) catch same {
+    fail wrong_option(same.message())
+  }
+
   book_folder.save(folder, sheet.draw_book(made, name))
   io.with_stdout(add => add(made.contents()))
 }
