@@ -9,6 +9,11 @@ test "a tie goes to the one that was chosen first, and not to the smaller seed" 
   expect book.entries.map(entry => entry.choice.seed) == [largest - 1, largest, 0]
 }
 
+test "a tie with a favorite goes to the one that's earlier in the list" {
+  book = Book(book_list.parse("calm@2028,calm,calm@55,calm@900"), 2027, 1)
+  expect book.entries.map(entry => entry.choice.seed) == [900, 2028, 2027, 55]
+}
+
 test "answers go six to a page, in order, after the last puzzle" {
   (count, expected) = each(
     (1, "11: 1"),

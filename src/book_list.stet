@@ -1,4 +1,4 @@
-// Reads the list that says which puzzles a book has, such as `3xcalm:5,breezy,2xstormy`.
+// Reads the list that says which puzzles a book has, such as `3xcalm:5,breezy,stormy@7`.
 import ./grade { Grade }
 import ./grid { Side }
 
@@ -9,14 +9,17 @@ pub data Request { level: Grade, side: Side, seed: Int? = none } where level.com
 
 pub type Requests = List<Request> where 1 <= it.size <= max_puzzles
 
-pub type Mistake = bad_entry | wrong_size(Grade) | too_many
+pub type Mistake = bad_entry | wrong_size(Grade) | too_many | bad_seed | count_with_seed
 
 pub fn Mistake.message(self) -> LogLine {
   match self {
-    :bad_entry => "--book takes entries between commas, without spaces, as in 3xcalm:5,breezy. Each is calm, breezy, gusty or stormy, with an optional count (1 or more) before it and an optional size after it"
+    :bad_entry => "--book takes entries between commas, without spaces, as in 3xcalm:5,breezy. Each is calm, breezy, gusty or stormy, with an optional count (1 or more) before it and an optional size after it. One with no count can end with @ and its own seed, as in gusty:9@412"
     :wrong_size(level) =>
       "in --book, a {level} puzzle needs a size from {level.smallest} to {level.largest}"
     :too_many => "--book takes 1 to {max_puzzles} puzzles in all"
+    :bad_seed => "in --book, an @ needs a seed after it, as in gusty:9@412. A seed is digits, with a minus if it's negative, from {Int.min_value()} to {Int.max_value()}"
+    :count_with_seed =>
+      "in --book, an entry can have a count or a seed but not both, as in 2xcalm,gusty:9@412"
   }
 }
 
@@ -33,10 +36,14 @@ pub fn parse(list: Str) -> Requests {
 }
 
 fn parse_entry(entry: Str) -> (Int, Request) {
+  (before_seed, seed_text) = entry.cut('@')
+  seed = seed_text.map(text => parse_seed(text))
+
   // No grade has an x in its name.
-  (count, rest) = match entry.cut('x') {
+  (count, rest) = match before_seed.cut('x') {
+    (_, some(_)) if seed is not none => fail Mistake.count_with_seed
     (digits, some(after)) => (parse_number(digits, :too_many), after)
-    (_, none) => (1, entry)
+    (_, none) => (1, before_seed)
   }
 
   if count < 1 { fail Mistake.bad_entry }
@@ -50,10 +57,15 @@ fn parse_entry(entry: Str) -> (Int, Request) {
   }
 
   if Side.of(size) is some(side) and level.comes_in(side) {
-    return (count, Request { level, side })
+    return (count, Request { level, side, seed })
   }
 
   fail Mistake.wrong_size(level)
+}
+
+fn parse_seed(text: Str) -> Int {
+  if text.starts_with("+") { fail Mistake.bad_seed }
+  text.to_int() else fail Mistake.bad_seed
 }
 
 fn parse_number(digits: Str, if_too_large: Mistake) -> Int {

@@ -20,7 +20,8 @@ data Options {
   title: cli.AnyText?,  // head every page with the festival's name (1 to 40 characters)
 
   // make a book of 1 to 24 puzzles, with answers at the back. LIST has grades, each with an
-  // optional count and size, as in 3xcalm:5,breezy,2xstormy
+  // optional count and size, as in 3xcalm:5,breezy,2xstormy. For a favorite puzzle, end an entry
+  // that has no count with @ and its seed, as in 2xcalm,gusty:9@412,stormy@7
   book: Text?,
   first_page: book.FirstPage?,  // number a book's pages from here, instead of from 1
   out: cli.File?,  // save the SVG here instead of printing it. A book needs a new or empty folder

@@ -213,6 +213,51 @@ test "a book is saved, and then its contents are printed" with scenarios {
         3. calm, size 6, seed 0, detours 4, page 902, answer on page 903
         """,
     ),
+    (
+      "--book 2xcalm,gusty:9@412,stormy@7 --seed 2027",
+      1,
+      5,
+      """
+        1. calm, size 6, seed 2027, detours 4, page 1, answer on page 5
+        2. calm, size 6, seed 2028, detours 4, page 2, answer on page 5
+        3. gusty, size 9, seed 412, detours 12, page 3, answer on page 5
+        4. stormy, size 9, seed 7, detours 19, page 4, answer on page 5
+        """,
+    ),
+    (
+      "--book calm,calm@900,breezy@31,2xcalm,breezy:6,gusty@0 --seed 55 --first-page 12 --title 'Wind & Wings'",
+      12,
+      20,
+      """
+        1. calm, size 6, seed 900, detours 3, page 12, answer on page 19
+        2. calm, size 6, seed 57, detours 3, page 13, answer on page 19
+        3. calm, size 6, seed 55, detours 4, page 14, answer on page 19
+        4. calm, size 6, seed 56, detours 4, page 15, answer on page 19
+        5. breezy, size 6, seed 58, detours 6, page 16, answer on page 19
+        6. breezy, size 7, seed 31, detours 9, page 17, answer on page 19
+        7. gusty, size 8, seed 0, detours 10, page 18, answer on page 20
+        """,
+    ),
+    (
+      "--book gusty@-9223372036854775808,calm:5@9223372036854775807,breezy@-3 --seed 99",
+      1,
+      4,
+      """
+        1. calm, size 5, seed 9223372036854775807, detours 3, page 1, answer on page 4
+        2. breezy, size 7, seed -3, detours 6, page 2, answer on page 4
+        3. gusty, size 8, seed -9223372036854775808, detours 11, page 3, answer on page 4
+        """,
+    ),
+    (
+      "--book calm:5@4771,calm:5,calm:5@4766 --seed 4769",
+      1,
+      4,
+      """
+        1. calm, size 5, seed 4771, detours 3, page 1, answer on page 4
+        2. calm, size 5, seed 4769, detours 3, page 2, answer on page 4
+        3. calm, size 5, seed 4766, detours 3, page 3, answer on page 4
+        """,
+    ),
   )
 
   with_tool(() => {
@@ -234,6 +279,21 @@ test "with no seed, each run makes a new book" with scenarios {
   with_tool(() => {
     runs = List.filled_by(3, index => run_command("--book calm:5 -o book{index}"))
     expect runs.all(done => done.exit_code == 0) and Set.of(runs.map(done => done.stdout)).size > 1
+  })
+}
+
+test "a book of favorites is the same with any --seed, or none" with scenarios {
+  pages = sheet.draw_book(Book(book_list.parse("calm:5@3,calm:5@4"), 0, 1), none)
+  seed_option = each("", "--seed 3", "--seed 99")
+  with_tool(() => {
+    expect run_command("--book calm:5@3,calm:5@4 -o book {seed_option}").exit_code == 0
+    expect pages.all(page => saved_page(page.number) == page.svg)
+  })
+}
+
+test "--help shows how to ask for a favorite" with scenarios {
+  with_tool(() => {
+    expect run_command("--help").stdout.contains("2xcalm,gusty:9@412,stormy@7")
   })
 }
 
@@ -281,6 +341,18 @@ test "wrong options for a book are refused, and nothing is written" with scenari
     ("--book calm,stormy:8 --out book", "a stormy puzzle needs a size from 9 to 10"),
     ("--book 0xcalm --out book", "calm, breezy, gusty or stormy"),
     ("--book '' --out book", "3xcalm:5,breezy"),
+    ("--book breezy,1xcalm@5 --out book", "a count or a seed but not both"),
+    ("--book calm@,breezy --out book", "an @ needs a seed after it"),
+    (
+      "--book calm@9223372036854775808 --out book",
+      "A seed is digits, with a minus if it's negative, from -9223372036854775808 to 9223372036854775807",
+    ),
+    ("--book 24xcalm,gusty@7 --out book", "1 to 24 puzzles"),
+    ("--book calm@5,breezy,calm:6@5 --out book", "calm:6@5 and calm:6@5 are the same puzzle"),
+    (
+      "--book calm:5@4766,calm:5@4770 --out book",
+      "calm:5@4766 and calm:5@4770 are the same puzzle",
+    ),
     ("--book calm --title ' ' --out book", "1 to 40 characters"),
     ("--book calm", "--book needs --out FOLDER"),
     ("--book calm --grade calm --out book", "can't go with --grade, --size or --answer"),
