@@ -14,6 +14,7 @@ from collections import namedtuple
 SVG = "{http://www.w3.org/2000/svg}"
 USUAL_SIZES = {"calm": 6, "breezy": 7, "gusty": 8, "stormy": 9}
 LARGEST_SEED = 2**63 - 1
+ENTRY = r"(?:(\d+)x)?([a-z]+)(?::(\d+))?(?:@(-?\d+))?"
 
 Puzzle = namedtuple("Puzzle", "grade side seed detours strings")
 
@@ -63,14 +64,22 @@ def orientations(puzzle):
 def expected_puzzles(entries, seed):
     """Returns the puzzles in the order of their numbers, and how many repeats were skipped."""
     seeds = itertools.chain(range(seed, LARGEST_SEED + 1), itertools.count())
-    chosen, seen, skipped = [], set(), 0
-    for count, grade, side in re.findall(r"(?:(\d+)x)?([a-z]+)(?::(\d+))?", entries):
-        for _ in range(int(count or 1)):
-            puzzle = make_alone(grade, int(side or USUAL_SIZES[grade]), next(seeds))
-            while orientations(puzzle) & seen:
-                puzzle, skipped = make_alone(puzzle.grade, puzzle.side, next(seeds)), skipped + 1
-            chosen.append(puzzle)
-            seen |= orientations(puzzle)
+    requests = [
+        (grade, int(side or USUAL_SIZES[grade]), int(own_seed) if own_seed else None)
+        for count, grade, side, own_seed in re.findall(ENTRY, entries)
+        for _ in range(int(count or 1))
+    ]
+    favorites = {request: make_alone(*request) for request in requests if request[2] is not None}
+    chosen, seen, skipped = [], set().union(*map(orientations, favorites.values())), 0
+    for grade, side, own_seed in requests:
+        if own_seed is not None:
+            chosen.append(favorites[grade, side, own_seed])
+            continue
+        puzzle = make_alone(grade, side, next(seeds))
+        while orientations(puzzle) & seen:
+            puzzle, skipped = make_alone(grade, side, next(seeds)), skipped + 1
+        chosen.append(puzzle)
+        seen |= orientations(puzzle)
     return sorted(chosen, key=lambda puzzle: (puzzle.detours, puzzle.side)), skipped
 
 
@@ -148,5 +157,13 @@ check_book("calm", 0, 1, " \"Kites'  ]]> &amp; \U0010feea ")
 assert check_book("4xcalm:5,breezy", 4766, 1, TITLE) == 2
 assert sum(check_book("24xcalm:5", seed, 1, TITLE) for seed in range(0, 1500, 100)) > 0
 
-# The largest book, with the longest seeds, page numbers and title.
+# Favorites among the rest, and ones that the rest would repeat, by the same seed or turned.
+assert check_book("calm,calm@900,breezy@31,2xcalm,breezy:6,gusty@0,stormy@-7", 55, 12, TITLE) == 0
+assert check_book("calm@2027,3xcalm,calm@2029", 2027, 1, TITLE) == 2
+assert check_book("calm:5@4770,2xcalm:5,calm:5@4768", 4766, 1, TITLE) == 4
+with_favorites = ",".join(f"calm:5,calm:5@{seed}" for seed in range(12))
+assert sum(check_book(with_favorites, seed, 1, TITLE) for seed in range(0, 600, 100)) >= 12
+
+# The largest books, with the longest seeds, page numbers and title.
 check_book("24xstormy:10", LARGEST_SEED - 11, 900, "🪁" * 40)
+check_book(",".join(f"stormy:10@{n - 2**63}" for n in range(24)), 0, 900, "🪁" * 40)
