@@ -2,6 +2,7 @@
 import ./book_list { Requests }
 import ./choice { Choice }
 import ./grade
+import ./maker
 import ./puzzle { Puzzle }
 import ./symmetry { is_repeat }
 
@@ -61,6 +62,21 @@ pub fn Book.new(requests: Requests, first_seed: Int, first_page: FirstPage) -> B
   claim if succeeds {
     is_permutation(result.entries.map(entry => entry.choice), choice.choose(requests, first_seed))
   }
+
+  // Each favorite is in it under its own seed, and is the puzzle that a single sheet would have.
+  claim if succeeds {
+    every request in requests {
+      if request.seed is some(seed) {
+        any entry in result.entries {
+          entry.choice.seed == seed
+            and entry.choice.puzzle == maker.make(request.side, request.level, seed)
+        }
+      }
+    }
+  }
+
+  // It's only refused if two favorites are the same puzzle.
+  claim if fails { choice.has_same_favorite_twice(requests) }
 
   // The sort is stable, so a tie goes to the puzzle that's earlier in the list.
   choices = choice.choose(requests, first_seed).sorted_by(each_choice => rank(each_choice))

@@ -36,18 +36,55 @@ pub spec fn has_no_repeats(choices: [Choice]) -> Bool {
   }
 }
 
+spec fn meets(chosen: Choice, request: Request) -> Bool {
+  chosen.puzzle.side == request.side
+    and grade.of(chosen.puzzle) == request.level
+    and if request.seed is some(seed) { chosen.seed == seed }
+}
+
+pub spec fn has_same_favorite_twice(requests: [Request]) -> Bool {
+  any j, later in requests {
+    any i, earlier in requests {
+      i < j
+        and earlier.seed is some(a)
+        and later.seed is some(b)
+        and is_repeat(
+          maker.make(later.side, later.level, b),
+          maker.make(earlier.side, earlier.level, a),
+        )
+    }
+  }
+}
+
+spec fn differ(slots: [Choice?]) -> Bool {
+  every i, a in slots {
+    every j, b in slots {
+      if i != j and a is some(one) and b is some(other) { not is_repeat(one.puzzle, other.puzzle) }
+    }
+  }
+}
+
 // Returns a puzzle for each request, in the same order.
 pub fn choose(requests: [Request], first_seed: Int) -> List<Choice> {
   claim if succeeds { result.size == requests.size and has_no_repeats(result) }
   claim if succeeds {
-    every i, request in requests {
-      result[i].puzzle.side == request.side and grade.of(result[i].puzzle) == request.level
-    }
+    every i, request in requests { meets(result[i], request) }
   }
+
+  claim if fails { has_same_favorite_twice(requests) }
 
   // The favorites go in first, so that the others skip their puzzles wherever they are in the list.
   var slots = place_favorites(requests), seed = first_seed
   for i, request in requests {
+    invariant slots.size == requests.size and differ(slots)
+    invariant every k, slot in slots {
+      if slot is some(chosen) {
+        meets(chosen, requests[k])
+      } else {
+        k >= i and requests[k].seed is none
+      }
+    }
+
     if request.seed is not none { continue }
     next = first_new_choice(request, seed, slots)
     seed = seed_after(next.seed)
@@ -59,8 +96,16 @@ pub fn choose(requests: [Request], first_seed: Int) -> List<Choice> {
 
 // Returns a slot for each request, and fills those of the favorites.
 fn place_favorites(requests: [Request]) -> List<Choice?> {
+  claim if succeeds {
+    result.size == requests.size and differ(result) and holds_favorites(result, requests)
+  }
+
+  claim if fails { has_same_favorite_twice(requests) }
+
   var slots = List<Choice?>()
-  for request in requests {
+  for i, request in requests {
+    invariant slots.size == i and differ(slots) and holds_favorites(slots, requests)
+
     favorite = request.seed.map(seed => Choice(request, seed))
     if favorite is some(later) and find_repeat(later, slots) is some(earlier) {
       fail SameFavorite { earlier, later }
@@ -70,6 +115,16 @@ fn place_favorites(requests: [Request]) -> List<Choice?> {
   }
 
   slots
+}
+
+spec fn holds_favorites(slots: [Choice?], requests: [Request]) -> Bool {
+  slots.size <= requests.size and every i, slot in slots {
+    if slot is some(chosen) {
+      requests[i].seed is not none and meets(chosen, requests[i])
+    } else {
+      requests[i].seed is none
+    }
+  }
 }
 
 // Tries each seed from this one up. Even the smallest grid has far more puzzles than a book holds.
@@ -95,7 +150,11 @@ spec fn is_new(candidate: Choice, slots: [Choice?]) -> Bool {
 }
 
 fn find_repeat(candidate: Choice, slots: [Choice?]) -> Choice? {
-  claim (result is none) == is_new(candidate, slots)
+  claim if result is some(other) {
+    slots.has(other) and is_repeat(candidate.puzzle, other.puzzle)
+  } else {
+    is_new(candidate, slots)
+  }
 
   for slot in slots {
     other = slot else continue
