@@ -9,6 +9,7 @@ Makes connect-the-pairs puzzles for a kite festival's program. Each kite has to 
     tmp/main --grade stormy --size 10 --seed 1 --answer hidden -o page.svg
     tmp/main --grade stormy --size 10 --seed 1 --answer full -o answer.svg
     tmp/main --book 3xcalm:5,breezy,2xstormy --title 'Wind & Wings' --out book
+    tmp/main --book 2xcalm,gusty:9@412,stormy@7 --out favorites
 
 | Option | What it sets | If it's left out |
 |-|-|-|
@@ -36,8 +37,9 @@ A detour is a step that takes a string farther from its flyer. The grade comes f
 
 `--book LIST --out FOLDER` makes 1 to 24 puzzles. LIST has entries between commas, without spaces. An entry is a grade, with an optional count before it and an optional size after it, so `3xcalm:5,breezy` is three calm puzzles of size 5 and a breezy one in its usual size. `--book` can't go with `--grade`, `--size` or `--answer`.
 
-- **Choosing.** The puzzles are chosen in the list's order. The first has `--seed` or a random seed, and each later one has the next seed up, with 0 after the largest. A seed is skipped if its puzzle repeats one that's been chosen: that is, if turning or mirroring the grid, or neither, puts its pairs on the same squares, whatever their letters and whichever end is the kite.
-- **Numbering.** They're numbered from 1, fewest detours first. Ties go to the smaller size, and then to the one chosen first.
+- **Favorites.** An entry with no count can end with `@` and a seed of its own, as in `2xcalm,gusty:9@412,stormy@7`. It's the one puzzle that its grade, size and seed make as a single sheet, and it counts toward the 24. The seed is digits, with a minus if it's negative, in the same range as `--seed`. Two favorites that repeat each other are refused as a wrong option. If every entry is a favorite, `--seed` does nothing.
+- **Choosing.** The other puzzles are chosen in the list's order. The first has `--seed` or a random seed, and each later one has the next seed up, with 0 after the largest. A favorite doesn't use up one of their seeds. A seed is skipped if its puzzle repeats one that's been chosen, or a favorite anywhere in the list: that is, if turning or mirroring the grid, or neither, puts its pairs on the same squares, whatever their letters and whichever end is the kite.
+- **Numbering.** They're numbered from 1, fewest detours first. Ties go to the smaller size, and then to the one that's earlier in the list.
 - **Pages.** Each puzzle has an A5 page that says where its answer is. The answers follow, six to a page. A page is saved under its number, as `page-007.svg`.
 - **The folder** is made if it's missing. If it holds anything, the command leaves it untouched and exits with 1. If saving fails, it removes the pages that it saved, prints no contents and exits with 1. A run that's killed while it saves can leave some files, which have to be removed before the folder is used again.
 
@@ -84,7 +86,8 @@ For a book, src/book_list.stet reads the list, src/choice.stet chooses puzzles t
 - No puzzle is in it twice, even turned or mirrored.
 - The answer page that a puzzle points to is given that same puzzle under its number, and no page is given another under that number. The answers go six to a page, in order, and no page number is skipped or used twice.
 - Each puzzle is the one that the maker returns for its grade, size and seed.
-- It has one puzzle of the right grade and size for each that's requested. They're numbered from 1, by fewest detours and then by size. Reading the requests from the list is only tested.
+- Each favorite that's requested is in it under its own seed, as the puzzle that the maker returns for its grade, size and seed. Once the list is read, it's only refused if two favorites repeat each other.
+- It has one puzzle of the right grade and size for each that's requested. They're numbered from 1, by fewest detours and then by size. Reading the requests, and the favorites' seeds, from the list is only tested.
 - No page is saved or removed unless the folder was found empty, and the contents are printed only after saving has succeeded.
 
 The proofs stop at the puzzle and the book, before they're drawn or listed in the contents. They cover the runs that make one, and don't rule out a panic or a search that never ends.
@@ -96,6 +99,7 @@ The proofs stop at the puzzle and the book, before they're drawn or listed in th
 - The sheet shows the checked puzzle, its answer and its grade. test/solve_sheets.py reads them back from the SVG in every grade and size, and confirms with a solver of its own that there's no other routing.
 - What a reader sees. test/look_at_sheets.py checks the grid's lines, the kites and flyers, the strings' colors, the legend and where each part lands on the page, in every size and place for the answer. The artwork is compared with src/golden/stormy.svg, which was checked by eye.
 - The options, the exit codes and saving. A kill, a power loss or a failing disk leaves the old file or the whole sheet.
-- Which seeds a book takes, how its last ties are broken, and what its pages and contents show. test/read_books.py reads books back, up to the largest, and compares them with a plain model that makes each puzzle in a run of its own.
+- A list without `@` gives the same book as it did before there were favorites. test/known_books.sh holds four books to their bytes.
+- Which seeds a book's other puzzles take, how its last ties are broken, and what its pages and contents show. test/read_books.py reads books back, up to the largest, and compares them with a plain model that makes each puzzle in a run of its own.
 - Which names are accepted, and that text fits. test/measure_text.py has Chromium, if it's installed, measure sheets and books with wide and tall names, in the page's font and in DejaVu Sans. A name's size is worked out from an estimate of its width, so a far wider font could overrun the page.
 - Saving a book. A write that fails leaves no pages, and two runs at once never mix their books.
