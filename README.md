@@ -73,24 +73,27 @@ For a book, src/book_list.stet reads the list, src/choice.stet chooses puzzles t
 - Every cell belongs to exactly one string.
 - No kite starts in its flyer's cell, or in one that shares a side with it. They may touch at a corner.
 - Every string covers at least four cells, and there's one pair fewer than the size.
-- The puzzle has the size and the grade that the maker was asked for. Passing the options on to it is only tested.
+- The puzzle has the size and the grade that were asked for.
 
 **Also proved:**
 - No kite is in a lower row than its flyer.
 - The pairs that the drawing is given are the ends of the answer's strings, in the same order.
-- A puzzle's detours account for its strings' lengths exactly: they take two steps more than the direct way for each.
+- The detours are counted exactly: each one makes its string two steps longer than the direct way.
 - The grade follows from those detours as the table above says, so more detours never get an easier one.
-- Joining and rerouting never lose a cell or use one twice.
+- Joining and rerouting the strings never loses a cell or uses one twice.
 
 **Proved of every book:**
 - No puzzle is in it twice, even turned or mirrored.
-- The answer page that a puzzle points to is given that same puzzle under its number, and no page is given another under that number. The answers go six to a page, in order, and no page number is skipped or used twice.
-- Each puzzle is the one that the maker returns for its grade, size and seed.
-- Each favorite that's requested is in it under its own seed, as the puzzle that the maker returns for its grade, size and seed. Once the list is read, it's only refused if two favorites repeat each other.
-- It has one puzzle of the right grade and size for each that's requested. They're numbered from 1, by fewest detours and then by size. Reading the requests, and the favorites' seeds, from the list is only tested.
-- No page is saved or removed unless the folder was found empty, and the contents are printed only after saving has succeeded.
+- It has one puzzle of the right grade and size for each that's asked for.
+- Each puzzle is the one that its grade, size and seed make alone.
+- Each favorite is in it, with its own seed. Choosing the puzzles only fails if two favorites repeat each other.
+- The puzzles are numbered from 1, by fewest detours and then by size.
+- The page that a puzzle points to has its answer under its number, and no other answer has that number.
+- The answers go six to a page, in order, and no page number is skipped or used twice.
+- No page is saved or removed unless the folder was found empty.
+- The contents are printed only after saving has ended without reporting an error. That every page has then been saved is only tested.
 
-The proofs stop at the puzzle and the book, before they're drawn or listed in the contents. They cover the runs that make one, and don't rule out a panic or a search that never ends.
+These proofs are about the puzzles and the book that the program works out. They don't cover reading the options or a book's list, or what's then drawn on the pages and printed in the contents. Nor do they rule out a panic or a search that never ends.
 
 **Only tested:**
 - The sweep's exact count. One that was too high would only throw good puzzles away. It's compared with backtracking up to 6 by 6, and up to 10 by 10 with a second counter for several pairs and the published counts for one.
@@ -98,8 +101,9 @@ The proofs stop at the puzzle and the book, before they're drawn or listed in th
 - A grade, a size and a seed give the same puzzle as in earlier builds. test/known_seeds.sh holds twenty seeds of every grade and size to their puzzles.
 - The sheet shows the checked puzzle, its answer and its grade. test/solve_sheets.py reads them back from the SVG in every grade and size, and confirms with a solver of its own that there's no other routing.
 - What a reader sees. test/look_at_sheets.py checks the grid's lines, the kites and flyers, the strings' colors, the legend and where each part lands on the page, in every size and place for the answer. The artwork is compared with src/golden/stormy.svg, which was checked by eye.
-- The options, the exit codes and saving. A kill, a power loss or a failing disk leaves the old file or the whole sheet.
+- Reading the options and a book's list, with its favorites' seeds, and passing them on.
+- The exit codes, and saving a sheet. A kill, a power loss or a failing disk leaves the old file or the whole sheet.
 - A list without `@` gives the same book as it did before there were favorites. test/known_books.sh holds four books to their bytes.
 - Which seeds a book's other puzzles take, how its last ties are broken, and what its pages and contents show. test/read_books.py reads books back, up to the largest, and compares them with a plain model that makes each puzzle in a run of its own.
 - Which names are accepted, and that text fits. test/measure_text.py has Chromium, if it's installed, measure sheets and books with wide and tall names, in the page's font and in DejaVu Sans. A name's size is worked out from an estimate of its width, so a far wider font could overrun the page.
-- Saving a book. A write that fails leaves no pages, and two runs at once never mix their books.
+- Saving a book. A write that fails is reported and leaves no pages, and two runs at once never mix their books.
