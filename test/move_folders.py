@@ -1,0 +1,91 @@
+#!/usr/bin/env python3
+"""Stops the built program partway through saving a book, and changes its folder meanwhile."""
+import os
+import pathlib
+import shutil
+import signal
+import subprocess
+import sys
+import tempfile
+
+TOP = os.getcwd()
+
+
+def command(seed, folder, *options):
+    return [os.environ["PROGRAM"], "--book", "24xcalm:5", "-s", str(seed), "-o", folder, *options]
+
+
+def make_book(seed, folder, *options):
+    return subprocess.check_output(command(seed, folder, *options), timeout=60)
+
+
+def files_in(folder):
+    return {file.name: file.read_bytes() for file in pathlib.Path(folder).iterdir()}
+
+
+def save_during(change, is_link=False):
+    """Saves the first book in `book`, in a new working folder. Returns its exit code and output."""
+    # A save takes milliseconds, so it can end before the signal comes.
+    for _ in range(100):
+        os.chdir(tempfile.mkdtemp(dir=TOP))
+        if is_link:
+            os.mkdir("real")
+            os.symlink("real", "book")
+
+        run = subprocess.Popen(command(1, "book"), stdout=subprocess.PIPE)
+        while not os.path.exists("book/page-002.svg") and run.poll() is None:
+            pass
+        run.send_signal(signal.SIGSTOP)
+        try:
+            if run.returncode is None:
+                os.waitid(os.P_PID, run.pid, os.WSTOPPED | os.WEXITED | os.WNOWAIT)
+            is_partway = not os.path.exists("book/page-027.svg")
+            if is_partway:
+                change()
+        finally:
+            run.send_signal(signal.SIGCONT)
+            output = run.communicate(timeout=60)[0]
+        if is_partway:
+            return run.returncode, output
+
+    pathlib.Path(os.environ["SKIP_FILE"]).write_text("every save ended before it could be stopped")
+    sys.exit()
+
+
+def replace_with_book():
+    os.rename("book", "old")
+    make_book(100, "book")
+
+
+def replace_with_empty_folder():
+    os.rename("book", "old")
+    os.mkdir("book")
+
+
+def point_at_finished_book():
+    make_book(100, "finished", "--first-page", "50")
+    os.remove("book")
+    os.symlink("finished", "book")
+
+
+def remove_and_make_book():
+    shutil.rmtree("book")
+    make_book(100, "book")
+
+
+contents = make_book(1, "first")
+make_book(100, "second")
+make_book(100, "later", "--first-page", "50")
+first, second, later = map(files_in, ["first", "second", "later"])
+
+assert save_during(replace_with_book) == (0, contents)
+assert files_in("old") == first and files_in("book") == second
+
+assert save_during(replace_with_empty_folder) == (0, contents)
+assert files_in("old") == first and files_in("book") == {}
+
+assert save_during(point_at_finished_book, is_link=True) == (0, contents)
+assert files_in("real") == first and files_in("finished") == later
+
+assert save_during(remove_and_make_book) == (1, b"")
+assert files_in("book") == second
