@@ -1,8 +1,10 @@
 // These tests run the real main on a simulated machine.
+import file_details
 import server/scenarios {
   CommandResult, check_all_or_nothing, check_concurrent, main_host, read_file, run_command,
   start_command,
 }
+import sim
 
 fn with_tool(scene: fn()) {
   scenarios.run(main, autostart: false, files: [("old.svg", "old")], scene)
@@ -314,6 +316,96 @@ test "two books that are saved at once don't mix, even with different page numbe
   set_time_limit(120s)
   with_tool(() => {
     check_concurrent("--book calm:5 -s 1 -o book", "--book calm:5 -s 2 --first-page 5 -o book")
+  })
+}
+
+// Returns the text of each file in a folder, by its name. A missing folder has none.
+fn files_in(folder: Path) -> Map<Text, Text> {
+  main_host().run_function(() => {
+    names = io.list_names(folder) catch io.Error { reason: :missing, .. } { [] }
+    Map.of(names, name => (name, io.read_text("{folder}/{name}")))
+  })
+}
+
+// What someone else may do to the folder `book`. After a move, the folder is named `old`.
+table Meddling      | is_move: Bool {
+  rename            | true
+  replace           | true
+  replace_with_book | true
+  relink            | true
+  remove            | false
+  remove_for_book   | false
+  clear             | false
+}
+
+fn Meddling.prepare(self) {
+  main_host().run_function(() => {
+    io.make_folders(if self is :relink { "old" } else { "book" })
+    if self is :relink { file_details.make_symlink("old", "book") }
+  })
+}
+
+fn Meddling.carry_out(self) {
+  main_host().run_function(() => match self {
+    :rename | :replace | :replace_with_book => io.rename("book", "old")
+    :relink => io.remove("book")
+    :remove | :remove_for_book => io.remove_tree("book")
+
+    // `rm -r` only gets this far if a page is saved just before it removes the folder itself.
+    :clear => for name in io.list_names("book") { io.remove("book/{name}") }
+  })
+
+  match self {
+    :replace => main_host().run_function(() => io.make_folders("book"))
+    :replace_with_book | :remove_for_book => {
+      expect run_command("--book calm:5 -s 2 -o book").exit_code == 0
+    }
+    :relink => {
+      expect run_command("--book calm:5 -s 2 --first-page 50 -o other").exit_code == 0
+      main_host().run_function(() => file_details.make_symlink("other", "book"))
+    }
+    :rename | :remove | :clear => {}
+  }
+}
+
+test "a run keeps to its own folder, whatever is done to that and whenever" with scenarios {
+  set_time_limit(120s)
+  meddling = each(Meddling.all)
+  operation = each(1..=50)
+  with_tool(() => {
+    success = run_command("--book 2xcalm:5 -s 1 -o alone")
+    whole = files_in("alone")
+    meddling.prepare()
+    (done, seen) = sim.pause_at_file_operation(
+      operation,
+      1m,
+      () => run_command("--book 2xcalm:5 -s 1 -o book"),
+      _ => {
+        before = files_in("book")
+        meddling.carry_out()
+        (before, files_in("book"))
+      },
+    )
+
+    if operation == 50 { expect seen is none }  // So no operation was left out.
+    (saved_so_far, theirs) = seen else return
+    is_failure = done.exit_code == 1 and done.stdout == ""
+    if saved_so_far.is_empty() and files_in("old").is_empty() {
+      // It may not have come to its folder yet, and then it takes `book` as it finds it.
+      expect if is_failure {
+        files_in("book") == theirs
+      } else {
+        done == success and theirs.is_empty() and files_in("book") == whole
+      }
+    } else {
+      expect files_in("book") == theirs
+      if meddling.is_move {
+        expect done == success and files_in("old") == whole
+      } else {
+        // A book that's whole may be removed just after the run has last looked at it.
+        expect is_failure or (done == success and saved_so_far == whole)
+      }
+    }
   })
 }
 
