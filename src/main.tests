@@ -409,6 +409,35 @@ test "a run keeps to its own folder, whatever is done to that and whenever" with
   })
 }
 
+test "however a folder's path is written, the run does the same" with scenarios {
+  set_time_limit(120s)
+  spelling = each("book/.", "book/", "book/./", "book/./.", "./book//.", "/here/book/.")
+  state = each("missing", "empty", "link", "used")
+  var outcomes = List<(CommandResult, Map<Text, Text>)>()
+  with_tool(() => {
+    for path in ["book", spelling] {
+      main_host().run_function(() => {
+        io.remove_tree("book")
+        io.remove_tree("real")
+        if state != "missing" {
+          io.make_folders(if state == "link" { "real" } else { "book" })
+        }
+
+        if state == "link" { file_details.make_symlink("real", "book") }
+        if state == "used" { io.save("book/notes.txt", "old") }
+      })
+
+      outcomes.push((run_command("--book calm --seed 1 --out {path}"), files_in("book")))
+    }
+  })
+
+  expect outcomes[1] == outcomes[0]
+  if state != "used" {
+    expect outcomes[1].0
+      == CommandResult { stdout: "1. calm, size 6, seed 1, detours 3, page 1, answer on page 2\n" }
+  }
+}
+
 test "a book can't be saved in a file" with scenarios {
   with_tool(() => {
     refusal = run_command("--book calm:5 -o old.svg")
