@@ -6,9 +6,28 @@ pub type NotEmpty {}
 
 // Makes the folder if it's missing. If a page can't be saved, those before it are removed.
 pub fn save(folder: Path, pages: [Page]) {
-  // Nothing is saved or removed unless the folder was found empty.
-  claim before io.save_new(_, _, _) { io.list_names(folder) returned [] }
-  claim before io.remove(_, _) { io.list_names(folder) returned [] }
+  // A path can come to mean another folder, so it's looked up once, and never used again.
+  claim io.Folder.open_or_create.calls.size <= 1
+  claim never uses files except [
+    io.Folder.open_or_create,
+    io.Folder.lock,
+    io.Folder.list_names,
+    io.Folder.save_new,
+    io.Folder.remove,
+  ]
+
+  // Nothing is saved or removed unless that folder was found empty.
+  claim before io.Folder.save_new(opened) { io.Folder.list_names(opened, "") returned [] }
+  claim before io.Folder.remove(opened) { io.Folder.list_names(opened, "") returned [] }
+
+  // It only succeeds if every page was saved, and was still there at the end.
+  claim if succeeds {
+    pages.all(page => io.Folder.save_new(_, name_of(page), page.svg.bytes) returned _)
+  }
+
+  claim if succeeds {
+    last io.Folder.list_names returned names and pages.all(page => names.has(name_of(page)))
+  }
 
   io.make_folders(folder)
 
@@ -31,4 +50,6 @@ fn remove(folder: Path, pages: [Page]) {
   }
 }
 
-fn path_of(folder: Path, page: Page) -> Path { "{folder}/page-{page.number.zero_pad(3)}.svg" }
+fn path_of(folder: Path, page: Page) -> Path { "{folder}/{name_of(page)}" }
+
+fn name_of(page: Page) -> Text { "page-{page.number.zero_pad(3)}.svg" }
