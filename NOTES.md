@@ -19,6 +19,7 @@ A *favorite* is an entry in a book's list that has its own seed. The ticket that
 11. Two books never mix: a folder that holds anything is left untouched.
 12. A book never has some other puzzle in place of one that was asked for by its seed.
 13. A list without `@` makes the same book as it did before there were favorites, byte for byte.
+14. A run never saves or removes a page anywhere but in the folder that it found empty, and exits with 0 only if it saved its whole book there.
 
 ## Other rules
 - A kite is never in a lower row than its flyer.
@@ -32,6 +33,7 @@ A *favorite* is an entry in a book's list that has its own seed. The ticket that
 - A count or a size in a book's list is plain digits, with no sign.
 - A favorite's seed can't have a plus sign, though `--seed` can. Leading zeros are dropped, and `-0` is 0.
 - A hidden file counts as something in a book's folder. Of two runs that save in one folder at once, the second waits, and then finds that it isn't empty.
+- Saving also fails if a page is removed before the last one is saved, even though the folder stays.
 - A folder that was made for a book stays, empty, if saving fails. If only printing the contents fails, the book stays too.
 - A festival's name keeps its spaces, and may start with a dash. Any Unicode white space counts as a space, and a name that isn't UTF-8 is refused.
 - The name goes between the bunting and the page's heading, which shrinks to make room. A long name is set smaller.

@@ -42,6 +42,7 @@ A detour is a step that takes a string farther from its flyer. The grade comes f
 - **Numbering.** They're numbered from 1, fewest detours first. Ties go to the smaller size, and then to the one that's earlier in the list.
 - **Pages.** Each puzzle has an A5 page that says where its answer is. The answers follow, six to a page. A page is saved under its number, as `page-007.svg`.
 - **The folder** is made if it's missing. If it holds anything, the command leaves it untouched and exits with 1. If saving fails, it removes the pages that it saved, prints no contents and exits with 1. A run that's killed while it saves can leave some files, which have to be removed before the folder is used again.
+- **A run keeps to the folder that it found empty.** FOLDER can be a link. If the folder is renamed during the save, or a link to it changes, the run still finishes there. If it's removed, saving fails.
 
 Once all the pages are saved, it prints the contents, with a line for each puzzle:
 
@@ -90,8 +91,8 @@ For a book, src/book_list.stet reads the list, src/choice.stet chooses puzzles t
 - The puzzles are numbered from 1, by fewest detours and then by size.
 - The page that a puzzle points to has its answer under its number, and no other answer has that number.
 - The answers go six to a page, in order, and no page number is skipped or used twice.
-- No page is saved or removed unless the folder was found empty.
-- The contents are printed only after saving has ended without reporting an error. That every page has then been saved is only tested.
+- Its folder is opened once, and no page is saved or removed anywhere else, or unless that folder was found empty.
+- The contents are printed only after every page has been saved there. That none of them has gone missing by then is checked on every run.
 
 These proofs are about the puzzles and the book that the program works out. They don't cover reading the options or a book's list, or what's then drawn on the pages and printed in the contents. Nor do they rule out a panic or a search that never ends.
 
@@ -106,4 +107,4 @@ These proofs are about the puzzles and the book that the program works out. They
 - A list without `@` gives the same book as it did before there were favorites. test/known_books.sh holds four books to their bytes.
 - Which seeds a book's other puzzles take, how its last ties are broken, and what its pages and contents show. test/read_books.py reads books back, up to the largest, and compares them with a plain model that makes each puzzle in a run of its own.
 - Which names are accepted, and that text fits. test/measure_text.py has Chromium, if it's installed, measure sheets and books with wide and tall names, in the page's font and in DejaVu Sans. A name's size is worked out from an estimate of its width, so a far wider font could overrun the page.
-- Saving a book. A write that fails is reported and leaves no pages, and two runs at once never mix their books.
+- Saving a book. A write that fails is reported and leaves no pages, and two runs at once never mix their books. A run keeps to its folder when that's renamed, replaced or removed before any one of its file operations, on a simulated disk. test/move_folders.py does the same to the built program, partway through a save.

@@ -4,8 +4,8 @@ import ./sheet { Page }
 
 pub type NotEmpty {}
 
-// Makes the folder if it's missing. If a page can't be saved, those before it are removed.
-pub fn save(folder: Path, pages: [Page]) {
+// Makes the folder if it's missing. If the book can't be saved whole, its pages are removed.
+pub fn save(path: Path, pages: [Page]) {
   // A path can come to mean another folder, so it's looked up once, and never used again.
   claim io.Folder.open_or_create.calls.size <= 1
   claim never uses files except [
@@ -17,8 +17,8 @@ pub fn save(folder: Path, pages: [Page]) {
   ]
 
   // Nothing is saved or removed unless that folder was found empty.
-  claim before io.Folder.save_new(opened) { io.Folder.list_names(opened, "") returned [] }
-  claim before io.Folder.remove(opened) { io.Folder.list_names(opened, "") returned [] }
+  claim before io.Folder.save_new(folder) { io.Folder.list_names(folder, "") returned [] }
+  claim before io.Folder.remove(folder) { io.Folder.list_names(folder, "") returned [] }
 
   // It only succeeds if every page was saved, and was still there at the end.
   claim if succeeds {
@@ -29,27 +29,38 @@ pub fn save(folder: Path, pages: [Page]) {
     last io.Folder.list_names returned names and pages.all(page => names.has(name_of(page)))
   }
 
-  io.make_folders(folder)
+  folder = io.Folder.open_or_create(path)
 
   // Without this, two runs could both find the folder empty.
-  _lock = io.lock("{folder}/")
-  if not io.list_names(folder).is_empty() { fail NotEmpty {} }
+  _lock = folder.lock()
+  if not folder.list_names().is_empty() { fail NotEmpty {} }
 
   for index, page in pages {
-    io.save_new(path_of(folder, page), page.svg) catch e {
-      // A save can fail after it has made its file. One that was there already is someone else's.
-      remove(folder, if e.reason is :exists { pages[..index] } else { pages[..=index] })
+    folder.save_new(name_of(page), page.svg) catch e {
+      // A save can fail after it has made its file. If the name was taken, that's someone else's.
+      remove(folder, if e.reason is :exists | :busy { pages[..index] } else { pages[..=index] })
       fail e
     }
   }
-}
 
-fn remove(folder: Path, pages: [Page]) {
-  for page in pages {
-    io.remove(path_of(folder, page)) catch e { Log.line("kites: a page may be left: {e}") }
+  // Pages can be removed while later ones are saved, as when `rm -r` is partway through the folder.
+  confirm_saved(folder, pages) catch e {
+    remove(folder, pages)
+    fail e
   }
 }
 
-fn path_of(folder: Path, page: Page) -> Path { "{folder}/{name_of(page)}" }
+fn confirm_saved(folder: io.Folder, pages: [Page]) {
+  names = folder.list_names()
+  for page in pages {
+    if not names.has(name_of(page)) { fail folder.error(name_of(page), :missing) }
+  }
+}
+
+fn remove(folder: io.Folder, pages: [Page]) {
+  for page in pages {
+    folder.remove(name_of(page)) catch e { Log.line("kites: a page may be left: {e}") }
+  }
+}
 
 fn name_of(page: Page) -> Text { "page-{page.number.zero_pad(3)}.svg" }

@@ -2,7 +2,7 @@
 import file_details
 import server/scenarios {
   CommandResult, check_all_or_nothing, check_concurrent, main_host, read_file, run_command,
-  start_command,
+  start_command, write_file,
 }
 import sim
 
@@ -405,6 +405,29 @@ test "a run keeps to its own folder, whatever is done to that and whenever" with
         // A book that's whole may be removed just after the run has last looked at it.
         expect is_failure or (done == success and saved_so_far == whole)
       }
+    }
+  })
+}
+
+test "a file that someone else saves under a page's name is never removed" with scenarios {
+  set_time_limit(120s)
+  operation = each(1..=50)
+  with_tool(() => {
+    main_host().run_function(() => io.make_folders("book"))
+    (done, is_theirs) = sim.pause_at_file_operation(
+      operation,
+      1m,
+      () => run_command("--book 2xcalm:5 -s 1 -o book"),
+      _ => {
+        is_free = saved_page(2) is none
+        if is_free { write_file("book/page-002.svg", "theirs") }
+        is_free
+      },
+    )
+
+    if is_theirs == true {
+      expect done.exit_code == 1 and done.stdout == ""
+      expect files_in("book").keys() == ["page-002.svg"] and saved_page(2) == "theirs"
     }
   })
 }
