@@ -1,5 +1,6 @@
 #!/usr/bin/env python3
-"""Has Chromium measure the text on the built program's pages, to check that none is covered."""
+"""Has Chromium measure the text on the built program's pages, to check that none is covered,
+and that a festival's name reads in order."""
 import html
 import itertools
 import json
@@ -37,7 +38,14 @@ for (const svg of document.querySelectorAll("svg")) {
     }));
   }
 }
-document.body.textContent = JSON.stringify(pages);
+// For each name, the middle of the whole and of each word's first character.
+const middle = ({ x, width }) => x + width / 2;
+const names = [...document.querySelectorAll("#festival")].map(name => [
+  name.textContent,
+  middle(name.getBBox()),
+  [...name.textContent.matchAll(/!|[^ !]+/g)].map(word => middle(name.getExtentOfChar(word.index))),
+]);
+document.body.textContent = JSON.stringify([pages, names]);
 """
 
 
@@ -48,7 +56,11 @@ def run(*options):
 # The widest character of each kind, some tall ones, and accents that pile up.
 names = [letter * 40 for letter in "mbWŒщЩǄ風ᙱ‱⸻﷽🪁😴"]
 names += ["Wind & Wings <Île de Ré>", "ẪÅgjpqy", "A" + "\u0301" * 39, "g" + "\u0323" * 39]
-svgs = [run("-n", "5", "-s", "1", "--title", name) for name in names]
+
+# Names of several words, and whether each reads from the right. A `!` counts as a word.
+is_from_right = {"مهرجان DXB للطائرات الورقية": True, "פסטיבל העפיפונים!": True}
+
+svgs = [run("-n", "5", "-s", "1", "--title", name) for name in [*names, *is_from_right]]
 for folder, title in [("named", ["--title", "Ågypj " * 6]), ("plain", [])]:
     book = ["--book", "12xcalm:5,stormy:10", "--seed", str(-(2**63)), "--first-page", "900"]
     run(*book, *title, "--out", folder)
@@ -63,7 +75,7 @@ dump = subprocess.check_output(
     timeout=120,
 )
 
-pages = json.loads(html.unescape(re.search("<body>(.*)</body>", dump, re.DOTALL)[1]))
+pages, drawn_names = json.loads(html.unescape(re.search("<body>(.*)</body>", dump, re.DOTALL)[1]))
 assert len(pages) == 2 * len(svgs)
 for boxes in pages:
     for text, left, top, right, bottom in boxes:
@@ -71,3 +83,9 @@ for boxes in pages:
     for (a, *one), (b, *other) in itertools.combinations(boxes, 2):
         is_apart = one[2] < other[0] or other[2] < one[0] or one[3] < other[1] or other[3] < one[1]
         assert is_apart or not (a or b), (a, one, b, other)
+
+assert set(is_from_right) <= {name for name, _, _ in drawn_names}
+for name, middle, words in drawn_names:
+    if name in is_from_right:
+        assert words == sorted(set(words), reverse=is_from_right[name]), (name, words)
+        assert abs(middle - 370) < 2, (name, middle)
