@@ -52,3 +52,35 @@ test "only a wide or a tall name is set smaller" {
 
   expect name(text).draw().text().contains("font-size=\"{size}\"")
 }
+
+// Every script that Unicode 17 writes from right to left.
+const right_to_left_scripts = """
+  Adlm Arab Armi Avst Chrs Cprt Elym Gara Hatr Hebr Hung Khar Lydi Mand Mani Mend Merc Mero Narb
+  Nbat Nkoo Orkh Ougr Palm Phli Phlp Phnx Prti Rohg Samr Sarb Sidt Sogd Sogo Syrc Thaa Yezi
+  """
+
+fn reads_from_right(text: Str) -> Bool { name(text).draw().text().contains("direction=\"rtl\"") }
+
+test "any letter decides the direction of a name that it begins, and nothing else does" {
+  set_time_limit(120s)
+  for code in 0..=0x10ffff {
+    c = Char.of(u32(code)) else continue
+    if unicode.category(c) is :control | :unassigned | :private_use { continue }
+
+    if unicode.is_letter(c) {
+      // The tatweel, which stretches a word, is shared by Arabic and several scripts like it.
+      expected = right_to_left_scripts.contains(unicode.script(c).label) or c == '\u{640}'
+      expect reads_from_right("{c}a") == expected and reads_from_right("{c}א") == expected
+    } else {
+      expect reads_from_right("{c}א") and not reads_from_right("{c}a")
+      expect not reads_from_right("{c}1")
+    }
+  }
+}
+
+test "a name whose first letter is left to right, or that has none, is drawn with no direction" {
+  text = each("Kite Day", "2027 Kite חיפה!", "٢٠٢٧ Kite", "\u{200f}Kite", "٢٠٢٧؟", "🪁")
+  expect name(text).draw().xml()
+    == `<text id="festival" x="370" y="79" font-size="20" font-weight="bold" text-anchor="middle" xml:space="preserve">`
+      + "{text}</text>"
+}

@@ -251,6 +251,15 @@ test "a book is saved, and then its contents are printed" with scenarios {
         """,
     ),
     (
+      "--book calm,gusty --seed 2027 --first-page 7 --title 'מועדון KITE של חיפה'",
+      7,
+      9,
+      """
+        1. calm, size 6, seed 2027, detours 4, page 7, answer on page 9
+        2. gusty, size 8, seed 2028, detours 12, page 8, answer on page 9
+        """,
+    ),
+    (
       "--book calm:5@4771,calm:5,calm:5@4766 --seed 4769",
       1,
       4,

@@ -54,14 +54,22 @@ def run(*options):
 
 
 # The widest character of each kind, some tall ones, and accents that pile up.
-names = [letter * 40 for letter in "mbWŒщЩǄ風ᙱ‱⸻﷽🪁😴"]
+names = [letter * 40 for letter in "mbWŒщЩǄ風ᙱ‱⸻﷽🪁😴שصﷺ"]
 names += ["Wind & Wings <Île de Ré>", "ẪÅgjpqy", "A" + "\u0301" * 39, "g" + "\u0323" * 39]
 
 # Names of several words, and whether each reads from the right. A `!` counts as a word.
 is_from_right = {"مهرجان DXB للطائرات الورقية": True, "פסטיבל העפיפונים!": True}
+for start in ["", "2027 ", "٢٠٢٧ ", "؟ ", "🪁 "]:
+    for word in ["חיפה", "دبي", "ދިވެހި", "ߒߞߏ", "𞤀𞤣𞤤𞤢𞤥"]:
+        is_from_right[f"{start}{word} KITE {word}!"] = True
+for start in ["", "2027 ", "🪁 "]:
+    for word in ["Kite", "Змей", "風"]:
+        is_from_right[f"{start}{word} חיפה {word}!"] = False
+is_from_right["2027 - 28!"] = False
 
 svgs = [run("-n", "5", "-s", "1", "--title", name) for name in [*names, *is_from_right]]
-for folder, title in [("named", ["--title", "Ågypj " * 6]), ("plain", [])]:
+titles = {"named": ["--title", "Ågypj " * 6], "hebrew": ["--title", "פסטיבל העפיפונים!"], "plain": []}
+for folder, title in titles.items():
     book = ["--book", "12xcalm:5,stormy:10", "--seed", str(-(2**63)), "--first-page", "900"]
     run(*book, *title, "--out", folder)
     svgs += [page.read_text("utf-8") for page in pathlib.Path(folder).iterdir()]
