@@ -18,7 +18,7 @@ A *favorite* is an entry in a book's list that has its own seed. The ticket that
 10. A book's puzzle is the one that its printed grade, size and seed make alone.
 11. Two books never mix: a folder that holds anything is left untouched.
 12. A book never has some other puzzle in place of one that was asked for by its seed.
-13. A list without `@` makes the same book as it did before there were favorites, byte for byte.
+13. A list without `@` makes the same book as it did before there were favorites, byte for byte, unless its name's first letter is right to left.
 14. A run never saves or removes a page anywhere but in the folder that it found empty, and exits with 0 only if it saved its whole book there.
 
 ## Other rules
@@ -36,4 +36,5 @@ A *favorite* is an entry in a book's list that has its own seed. The ticket that
 - Saving also fails if a page is removed before the last one is saved, even though the folder stays.
 - A folder that was made for a book stays, empty, if saving fails. If only printing the contents fails, the book stays too.
 - A festival's name keeps its spaces, and may start with a dash. Any Unicode white space counts as a space, and a name that isn't UTF-8 is refused.
+- A letter is whatever Unicode calls one, so an accent, an emoji or an invisible direction mark doesn't decide which way a name reads.
 - The name goes between the bunting and the page's heading, which shrinks to make room. A long name is set smaller.

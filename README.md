@@ -22,6 +22,8 @@ Makes connect-the-pairs puzzles for a kite festival's program. Each kite has to 
 | `--first-page` | the number of a book's first page, from 1 to 900 | 1 |
 | `-o`, `--out` | the file to save, which replaces any that's there, or a book's folder | a single sheet is printed |
 
+A name is centered, and reads in the direction of its first letter, so from the right if that's Hebrew or Arabic. Digits and punctuation aren't letters, and a name with no letter reads from the left.
+
 It exits with 2 for a wrong option, and with 1 if it can't write the sheet or the book. If it prints to a pipe whose reader has gone, it ends quietly with 141.
 
 A detour is a step that takes a string farther from its flyer. The grade comes from the detours of all the strings together:
@@ -104,7 +106,8 @@ These proofs are about the puzzles and the book that the program works out. They
 - What a reader sees. test/look_at_sheets.py checks the grid's lines, the kites and flyers, the strings' colors, the legend and where each part lands on the page, in every size and place for the answer. The artwork is compared with src/golden/stormy.svg, which was checked by eye.
 - Reading the options and a book's list, with its favorites' seeds, and passing them on.
 - The exit codes, and saving a sheet. A kill, a power loss or a failing disk leaves the old file or the whole sheet.
-- A list without `@` gives the same book as it did before there were favorites. test/known_books.sh holds four books to their bytes.
+- A list without `@` gives the same book as it did before there were favorites, unless its name reads from the right. test/known_books.sh holds four books to their bytes.
 - Which seeds a book's other puzzles take, how its last ties are broken, and what its pages and contents show. test/read_books.py reads books back, up to the largest, and compares them with a plain model that makes each puzzle in a run of its own.
 - Which names are accepted, and that text fits. test/measure_text.py has Chromium, if it's installed, measure sheets and books with wide and tall names, in the page's font and in DejaVu Sans. A name's size is worked out from an estimate of its width, so a far wider font could overrun the page.
+- Which way a name reads. Every character in Unicode is tried as a name's first, and test/measure_text.py has Chromium say where the words land.
 - Saving a book. A write that fails is reported and leaves no pages, and two runs at once never mix their books. A run keeps to its folder when that's renamed, replaced or removed before any one of its file operations, on a simulated disk. test/move_folders.py does the same to the built program, partway through a save.

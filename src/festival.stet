@@ -26,9 +26,18 @@ fn is_forbidden(c: Char) -> Bool {
 
 // Draws the name in the middle of the page, just below the bunting.
 pub fn Name.draw(self) -> Html {
+  // SVG reads from the left unless it's told otherwise, whatever the letters are.
+  direction: Str? = if starts_right_to_left(@text) { "rtl" } else { none }
   """
-    <text id="festival" x="370" y="79" font-size="{font_size(@text)}" font-weight="bold" text-anchor="middle" xml:space="preserve">{@text}</text>
+    <text id="festival" x="370" y="79" font-size="{font_size(@text)}" font-weight="bold" text-anchor="middle" direction="{direction}" xml:space="preserve">{@text}</text>
     """
+}
+
+// Whether the first letter is written right to left. Unicode keeps these ranges for such scripts.
+fn starts_right_to_left(text: Str) -> Bool {
+  letter = text.char_list().first_where(c => unicode.is_letter(c)) else return false
+  letter is '\u{590}'..='\u{8ff}' | '\u{fb1d}'..='\u{fdff}' | '\u{fe70}'..='\u{feff}'
+    | '\u{10800}'..='\u{10fff}' | '\u{1e800}'..='\u{1efff}'
 }
 
 // The viewer chooses the font, so this leaves room for a wide one. SVG's `textLength` would be
