@@ -135,6 +135,42 @@ test "a wrong command line is refused, and nothing is saved" with scenarios {
   })
 }
 
+test "a second --book is refused, and both favorites can go in one list" with scenarios {
+  with_tool(() => {
+    refusal = run_command("--book calm@1 --book breezy@2 --out book")
+    expect refusal.exit_code == 2 and refusal.stdout == "" and refusal.stderr.contains("--book")
+    expect run_command("--book calm@1,breezy@2 --out book") == CommandResult {
+      stdout: """
+        1. calm, size 6, seed 1, detours 3, page 1, answer on page 3
+        2. breezy, size 7, seed 2, detours 8, page 2, answer on page 3
+
+        """,
+    }
+  })
+}
+
+test "any option that's given twice is refused by name, and nothing is written" with scenarios {
+  (short, long, value, others) = each(
+    ("-g", "--grade", "calm", "-o new"),
+    ("-n", "--size", "5", "-o new"),
+    ("-s", "--seed", "1", ""),
+    ("-a", "--answer", "full", "-o new"),
+    ("-o", "--out", "new", "--book calm"),
+    ("--title", "--title", "Aloft", "-o new"),
+    ("--book", "--book", "calm", "-o new"),
+    ("--first-page", "--first-page", "1", "--book calm -o new"),
+  )
+
+  forms = ["{short} {value}", "{long} {value}", "{long}={value}"]
+  (first, second) = (forms[each(0..3)], forms[each(0..3)])
+  with_tool(() => {
+    expect run_command("{first} {others} {second}")
+      == CommandResult { exit_code: 2, stderr: "kites: {long} was given twice (see --help)\n" }
+
+    expect main_host().run_function(() => io.list_names(".")) == ["old.svg"]
+  })
+}
+
 test "a file that can't be saved is reported" with scenarios {
   with_tool(() => {
     expect run_command("-n 5 -o missing/a.svg") == CommandResult {
