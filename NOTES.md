@@ -27,6 +27,7 @@ A *favorite* is an entry in a book's list that has its own seed. The ticket that
 - The pairs are lettered A to H and then J, since an I is easily taken for a string.
 - A size with no grade is calm at 5 and 6, breezy at 7, gusty at 8, and stormy at 9 and 10.
 - A grade in a size that it doesn't come in is refused as a wrong option.
+- `--help` prints the help as soon as it's read, so nothing after it is refused, not even a second `--help`.
 - Any 64-bit integer is a seed, and a random one is below 1,000,000.
 - Only cells that share a side are neighbors, so a kite may touch its flyer at a corner.
 - The spec's "key" is both a legend of who flies which kite and the answer.

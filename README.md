@@ -24,7 +24,7 @@ Makes connect-the-pairs puzzles for a kite festival's program. Each kite has to 
 
 A name is centered, and reads in the direction of its first letter, so from the right if that's Hebrew or Arabic. Digits and punctuation aren't letters, and a name with no letter reads from the left.
 
-It exits with 2 for a wrong option, and with 1 if it can't write the sheet or the book. If it prints to a pipe whose reader has gone, it ends quietly with 141.
+It exits with 2 for a wrong option, which includes any that's given twice, and with 1 if it can't write the sheet or the book. If it prints to a pipe whose reader has gone, it ends quietly with 141.
 
 A detour is a step that takes a string farther from its flyer. The grade comes from the detours of all the strings together:
 

@@ -102,7 +102,7 @@ fn make_book(list: Str, options: Options, name: Name?) {
 }
 
 fn run() {
-  options = cli.read<Options>("kites")
+  options = cli.read<Options>("kites", reject_repeats: true)
   name = festival_name(options.title)
   if options.book is some(list) {
     make_book(list, options, name)

@@ -164,10 +164,11 @@ test "any option that's given twice is refused by name, and nothing is written" 
   forms = ["{short} {value}", "{long} {value}", "{long}={value}"]
   (first, second) = (forms[each(0..3)], forms[each(0..3)])
   with_tool(() => {
+    before = main_host().run_function(() => io.list_names("."))
     expect run_command("{first} {others} {second}")
       == CommandResult { exit_code: 2, stderr: "kites: {long} was given twice (see --help)\n" }
 
-    expect main_host().run_function(() => io.list_names(".")) == ["old.svg"]
+    expect main_host().run_function(() => io.list_names(".")) == before
   })
 }
 
