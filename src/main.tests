@@ -358,6 +358,16 @@ test "a second book is refused, and the first is left untouched" with scenarios 
   })
 }
 
+test "a folder that looks empty is refused with the name of its hidden file" with scenarios {
+  hidden = each(".page-004.svg.9515c57b9738dea7.saving~", ".DS_Store")
+  with_tool(() => {
+    write_file("book/{hidden}", "old")
+    refusal = run_command("--book calm --seed 1 --out book")
+    expect refusal.exit_code == 1 and refusal.stdout == "" and files_in("book").keys() == [hidden]
+    expect refusal.stderr.contains("must be empty") and refusal.stderr.contains(hidden)
+  })
+}
+
 test "two books that are saved at once don't mix, even with different page numbers" with scenarios {
   set_time_limit(120s)
   with_tool(() => {
