@@ -368,6 +368,34 @@ test "a folder that looks empty is refused with the name of its hidden file" wit
   })
 }
 
+test "whatever a folder holds, the refusal names the first of it and no more" with scenarios {
+  set_time_limit(120s)
+  in_order = ["#draft", ".DS_Store", "Proofs for Friday", "notes.txt", "page-001.svg", "עותק"]
+  subset = each(1..64)
+  held =
+    [0, 1, 2, 3, 4, 5].filter(index => (subset >> index) & 1 == 1).map(index => in_order[index])
+  kind = each("file", "folder", "link")
+  with_tool(() => {
+    main_host().run_function(() => {
+      io.make_folders("book")
+      for name in held {
+        match kind {
+          "file" => io.save("book/{name}", "old")
+          "folder" => io.make_folders("book/{name}")
+          else => file_details.make_symlink("nowhere", "book/{name}")
+        }
+      }
+    })
+
+    before = main_host().run_function(() => io.list("book"))
+    refusal = run_command("--book calm:5 --seed 1 --out book")
+    expect refusal.exit_code == 1 and refusal.stdout == ""
+    expect refusal.stderr.contains("must be empty")
+    expect held.filter(name => refusal.stderr.contains(name)) == [held[0]]
+    expect main_host().run_function(() => io.list("book")) == before
+  })
+}
+
 test "two books that are saved at once don't mix, even with different page numbers" with scenarios {
   set_time_limit(120s)
   with_tool(() => {
