@@ -33,7 +33,8 @@ A *favorite* is an entry in a book's list that has its own seed. The ticket that
 - The spec's "key" is both a legend of who flies which kite and the answer.
 - A count or a size in a book's list is plain digits, with no sign.
 - A favorite's seed can't have a plus sign, though `--seed` can. Leading zeros are dropped, and `-0` is 0.
-- A hidden file counts as something in a book's folder. Of two runs that save in one folder at once, the second waits, and then finds that it isn't empty.
+- The first thing in a folder is the first by code point, so `.DS_Store` comes before `Notes`, and that before `art`.
+- Of two runs that save in one folder at once, the second waits, and then finds that it isn't empty.
 - Saving also fails if a page is removed before the last one is saved, even though the folder stays.
 - A folder that was made for a book stays, empty, if saving fails. If only printing the contents fails, the book stays too.
 - A festival's name keeps its spaces, and may start with a dash. Any Unicode white space counts as a space, and a name that isn't UTF-8 is refused.

@@ -43,7 +43,7 @@ A detour is a step that takes a string farther from its flyer. The grade comes f
 - **Choosing.** The other puzzles are chosen in the list's order. The first has `--seed` or a random seed, and each later one has the next seed up, with 0 after the largest. A favorite doesn't use up one of their seeds. A seed is skipped if its puzzle repeats one that's been chosen, or a favorite anywhere in the list: that is, if turning or mirroring the grid, or neither, puts its pairs on the same squares, whatever their letters and whichever end is the kite.
 - **Numbering.** They're numbered from 1, fewest detours first. Ties go to the smaller size, and then to the one that's earlier in the list.
 - **Pages.** Each puzzle has an A5 page that says where its answer is. The answers follow, six to a page. A page is saved under its number, as `page-007.svg`.
-- **The folder** is made if it's missing. If it holds anything, the command leaves it untouched and exits with 1. If saving fails, it removes the pages that it saved, prints no contents and exits with 1. A run that's killed while it saves can leave some files, which have to be removed before the folder is used again.
+- **The folder** is made if it's missing. If it holds anything, the command leaves it untouched, says what it holds (the first thing by name, hidden or not) and exits with 1. If saving fails, it removes the pages that it saved, prints no contents and exits with 1. A run that's killed while it saves can leave some files, which have to be removed before the folder is used again. They may be hidden, like `.page-004.svg.9515c57b9738dea7.saving~`, which `rm book/*` misses.
 - **A run keeps to the folder that it found empty.** FOLDER can be a link. If the folder is renamed during the save, or a link to it changes, the run still finishes there. If it's removed, saving fails.
 
 Once all the pages are saved, it prints the contents, with a line for each puzzle:

@@ -2,7 +2,8 @@
 import io
 import ./sheet { Page }
 
-pub type NotEmpty {}
+// Has the first name in the folder, which may look empty if all that it holds is hidden.
+pub data NotEmpty { first_name: Text }
 
 // Makes the folder if it's missing. If the book can't be saved whole, its pages are removed.
 pub fn save(path: Path, pages: [Page]) {
@@ -33,7 +34,7 @@ pub fn save(path: Path, pages: [Page]) {
 
   // Without this, two runs could both find the folder empty.
   _lock = folder.lock()
-  if not folder.list_names().is_empty() { fail NotEmpty {} }
+  if folder.list_names().first() is some(first_name) { fail NotEmpty { first_name } }
 
   for index, page in pages {
     folder.save_new(name_of(page), page.svg) catch e {

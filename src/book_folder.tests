@@ -17,13 +17,14 @@ test "a folder that holds anything is left untouched" {
   name = each("page-009.svg", "page-500.svg", ".hidden", "drafts/old.txt")
   Fs.files["book/{name}"] = copy "old".bytes
   before = Fs.files
-  expect save("book", three_pages()) fails NotEmpty {}
+  (top_name, _) = name.cut('/')
+  expect save("book", three_pages()) fails NotEmpty { first_name: top_name }
   expect Fs.files == before
 }
 
 test "an empty folder inside it counts too" {
   io.make_folders("book/drafts")
-  expect save("book", three_pages()) fails NotEmpty {}
+  expect save("book", three_pages()) fails NotEmpty { first_name: "drafts" }
 }
 
 test "a disk that fills up partway leaves no pages" {

@@ -116,8 +116,10 @@ fn main() -> u8 {
     return match e {
       cli.Error(wrong) => cli.report(wrong)
       io.Error(failure) => io.report(1, "kites: {failure}")
-      NotEmpty(_) =>
-        io.report(1, "kites: the --out folder must be empty, so that two books never mix")
+      NotEmpty(held) => io.report(
+        1,
+        "kites: the --out folder must be empty, so that two books never mix, but it holds {held.first_name}",
+      )
     }
   }
 

@@ -351,7 +351,7 @@ test "a second book is refused, and the first is left untouched" with scenarios 
     before = saved_pages().map(number => saved_page(number))
     expect run_command("--book calm --seed 1 --out book") == CommandResult {
       exit_code: 1,
-      stderr: "kites: the --out folder must be empty, so that two books never mix\n",
+      stderr: "kites: the --out folder must be empty, so that two books never mix, but it holds page-001.svg\n",
     }
 
     expect saved_pages().map(number => saved_page(number)) == before
