@@ -1,9 +1,7 @@
 # Notes
 
 ## Open questions
-A *favorite* is an entry in a book's list that has its own seed. The ticket that added them doesn't say what happens when one repeats another puzzle. Rules 8 and 12 both have to hold, so are these the answers that you want?
-- Two favorites that are the same puzzle, even turned or mirrored, are refused as a wrong option. The message gives their seeds.
-- Any other entry skips a seed whose puzzle repeats a favorite, even a favorite that's later in the list. So `calm,calm@5 --seed 5` has seeds 6 and 5. Only then does a favorite change the other entries' seeds.
+None.
 
 ## Rules that must always hold
 1. Each string runs from its own kite to its own flyer, through cells that share a side.
@@ -32,11 +30,12 @@ A *favorite* is an entry in a book's list that has its own seed. The ticket that
 - Only cells that share a side are neighbors, so a kite may touch its flyer at a corner.
 - The spec's "key" is both a legend of who flies which kite and the answer.
 - A count or a size in a book's list is plain digits, with no sign.
+- A *favorite* is an entry in a book's list that has its own seed. Another entry skips a seed whose puzzle repeats one, which moves later entries' seeds up too. So `calm,calm@5,breezy --seed 5` has seeds 6, 5 and 7.
 - A favorite's seed can't have a plus sign, though `--seed` can. Leading zeros are dropped, and `-0` is 0.
 - The first thing in a folder is the first by code point, so `.DS_Store` comes before `Notes`, and that before `art`.
 - Of two runs that save in one folder at once, the second waits, and then finds that it isn't empty.
 - Saving also fails if a page is removed before the last one is saved, even though the folder stays.
 - A folder that was made for a book stays, empty, if saving fails. If only printing the contents fails, the book stays too.
-- A festival's name keeps its spaces, and may start with a dash. Any Unicode white space counts as a space, and a name that isn't UTF-8 is refused.
+- A festival's name keeps its spaces, and may start with a dash. Any Unicode white space counts as a space, but a name of invisible characters, such as a zero-width space, is allowed. One that isn't UTF-8 is refused.
 - A letter is whatever Unicode calls one, so an accent, an emoji or an invisible direction mark doesn't decide which way a name reads.
 - The name goes between the bunting and the page's heading, which shrinks to make room. A long name is set smaller.
