@@ -84,6 +84,10 @@ fn make_book(list: Str, options: Options, name: Name?) {
   // The contents are only printed once every page is saved.
   claim before io.with_stdout(_) { book_folder.save returned _ }
 
+  // That one save is all that touches a file, so the run keeps to its folder.
+  claim book_folder.save.calls.size <= 1
+  claim never uses files except [book_folder.save]
+
   if options.grade is not none or options.size is not none or options.answer is not none {
     fail wrong_option(
       "--book can't go with --grade, --size or --answer, only with --out, --seed, --first-page and --title"
