@@ -7,31 +7,25 @@ None.
 1. Each string runs from its own kite to its own flyer, through cells that share a side.
 2. Every cell belongs to exactly one string, so no strings cross and no cell is left empty.
 3. There's only one way to join the pairs, even for someone who leaves cells empty.
-4. No kite starts in a cell that shares a side with its own flyer's.
+4. No kite starts in a cell that shares a side with its own flyer's, though the two may touch at a corner.
 5. The sheet shows the puzzle that was checked, and its answer key solves that puzzle.
 6. The grade follows from the detours that the answer needs, and more detours never earn an easier grade.
-7. A grade, a size and a seed give the same puzzle in every build, since its answer may be printed weeks later.
+7. A grade, a size and a seed give the same puzzle in every build, alone or in a book, since its answer may be printed weeks later.
 8. No puzzle is in a book twice, even turned or mirrored, whatever its letters and whichever end of a pair is the kite.
 9. The page that a puzzle points to has, under that puzzle's number, the answer that solves it.
-10. A book's puzzle is the one that its printed grade, size and seed make alone.
-11. Two books never mix: a folder that holds anything is left untouched.
-12. A book never has some other puzzle in place of one that was asked for by its seed.
-13. A list without `@` makes the same book as it did before there were favorites, byte for byte, unless its name's first letter is right to left.
-14. A run never saves or removes a page anywhere but in the folder that it found empty, and exits with 0 only if it saved its whole book there.
+10. A book never has some other puzzle in place of one that was asked for by its seed.
+11. Two books never mix. A run leaves a folder that holds anything untouched, saves and removes pages only in the folder that it found empty, and exits with 0 only if it saved its whole book there.
 
 ## Other rules
-- A kite is never in a lower row than its flyer.
-- Every string covers at least four cells.
 - The pairs are lettered A to H and then J, since an I is easily taken for a string.
 - A size with no grade is calm at 5 and 6, breezy at 7, gusty at 8, and stormy at 9 and 10.
 - A grade in a size that it doesn't come in is refused as a wrong option.
 - `--help` prints the help as soon as it's read, so nothing after it is refused, not even a second `--help`.
 - Any 64-bit integer is a seed, and a random one is below 1,000,000.
-- Only cells that share a side are neighbors, so a kite may touch its flyer at a corner.
 - The spec's "key" is both a legend of who flies which kite and the answer.
 - A count or a size in a book's list is plain digits, with no sign.
-- A *favorite* is an entry in a book's list that has its own seed. Another entry skips a seed whose puzzle repeats one, which moves later entries' seeds up too. So `calm,calm@5,breezy --seed 5` has seeds 6, 5 and 7.
-- A favorite's seed can't have a plus sign, though `--seed` can. Leading zeros are dropped, and `-0` is 0.
+- Skipping a seed whose puzzle repeats a favorite moves later entries' seeds up too, so `calm,calm@5,breezy --seed 5` has seeds 6, 5 and 7.
+- `--seed` can have a plus sign, unlike a favorite's seed. Leading zeros are dropped, and `-0` is 0.
 - The first thing in a folder is the first by code point, so `.DS_Store` comes before `Notes`, and that before `art`.
 - Of two runs that save in one folder at once, the second waits, and then finds that it isn't empty.
 - Saving also fails if a page is removed before the last one is saved, even though the folder stays.

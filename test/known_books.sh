@@ -1,5 +1,5 @@
 #!/bin/sh
-# Holds lists without `@` to the books that they made before there were favorites, byte for byte.
+# Holds four books to their contents and their pages, byte for byte.
 set -eu
 
 check() {
