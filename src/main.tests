@@ -10,6 +10,32 @@ fn with_tool(scene: fn()) {
   scenarios.run(main, autostart: false, files: [("old.svg", "old")], scene)
 }
 
+// Returns the text of each file in a folder, by its name. A missing folder has none.
+fn files_in(folder: Path) -> Map<Text, Text> {
+  main_host().run_function(() => {
+    names = io.list_names(folder) catch io.Error { reason: :missing, .. } { [] }
+    Map.of(names, name => (name, io.read_text("{folder}/{name}")))
+  })
+}
+
+// Runs a command that has to exit with this code, having printed nothing and written nothing.
+// Returns its message.
+fn refusal(arguments: Str, exit_code: Int) -> Text {
+  before = snapshot()
+  done = run_command(arguments)
+  expect done.exit_code == exit_code and done.stdout == ""
+  expect snapshot() == before
+  done.stderr
+}
+
+// Returns the path and the details of everything below the working folder, with each file's text.
+fn snapshot() -> List<(Text, io.Stat, Text?)> {
+  entries = main_host().run_function(() => io.walk(".", _ => true))
+  entries.map(entry => {
+    (entry.name, entry.stat, if entry.stat.kind is :file { read_file(entry.name) } else { none })
+  })
+}
+
 test "it prints the puzzle that the seed makes" with scenarios {
   expected = sheet.draw(maker.make(7, :breezy, 3), 3, :corner)
   with_tool(() => {
@@ -102,9 +128,8 @@ test "a grade is refused in every size that it doesn't come in" with scenarios {
   with_tool(() => {
     for size in 5..=10 {
       if low <= size <= high { continue }
-      refusal = run_command("-g {level} -n {size}")
-      expect refusal.exit_code == 2 and refusal.stdout == ""
-      expect refusal.stderr.contains("a {level} puzzle needs a --size from {low} to {high}")
+      message = refusal("-g {level} -n {size}", exit_code: 2)
+      expect message.contains("a {level} puzzle needs a --size from {low} to {high}")
     }
   })
 }
@@ -129,16 +154,13 @@ test "a wrong command line is refused, and nothing is saved" with scenarios {
   )
 
   with_tool(() => {
-    refusal = run_command("{arguments} -o old.svg")
-    expect refusal.exit_code == 2 and refusal.stdout == "" and refusal.stderr.contains(message)
-    expect read_file("old.svg") == "old"
+    expect refusal("{arguments} -o old.svg", exit_code: 2).contains(message)
   })
 }
 
 test "a second --book is refused, and both favorites can go in one list" with scenarios {
   with_tool(() => {
-    refusal = run_command("--book calm@1 --book breezy@2 --out book")
-    expect refusal.exit_code == 2 and refusal.stdout == "" and refusal.stderr.contains("--book")
+    expect refusal("--book calm@1 --book breezy@2 --out book", exit_code: 2).contains("--book")
     expect run_command("--book calm@1,breezy@2 --out book") == CommandResult {
       stdout: """
         1. calm, size 6, seed 1, detours 3, page 1, answer on page 3
@@ -164,20 +186,15 @@ test "any option that's given twice is refused by name, and nothing is written" 
   forms = ["{short} {value}", "{long} {value}", "{long}={value}"]
   (first, second) = (forms[each(0..3)], forms[each(0..3)])
   with_tool(() => {
-    before = main_host().run_function(() => io.list_names("."))
-    expect run_command("{first} {others} {second}")
-      == CommandResult { exit_code: 2, stderr: "kites: {long} was given twice (see --help)\n" }
-
-    expect main_host().run_function(() => io.list_names(".")) == before
+    expect refusal("{first} {others} {second}", exit_code: 2)
+      == "kites: {long} was given twice (see --help)\n"
   })
 }
 
 test "a file that can't be saved is reported" with scenarios {
   with_tool(() => {
-    expect run_command("-n 5 -o missing/a.svg") == CommandResult {
-      exit_code: 1,
-      stderr: "kites: \"missing/a.svg\": no such file or folder\n",
-    }
+    expect refusal("-n 5 -o missing/a.svg", exit_code: 1)
+      == "kites: \"missing/a.svg\": no such file or folder\n"
   })
 }
 
@@ -195,12 +212,12 @@ test "a reader that goes away ends it quietly" with scenarios {
   })
 }
 
-// Returns the numbers of the pages that are saved in the folder `book`.
-fn saved_pages() -> List<Int> {
-  List.filled_by(1000, number => number).filter(number => saved_page(number) is not none)
-}
+fn page_name(number: Int) -> Text { "page-{number.zero_pad(3)}.svg" }
 
-fn saved_page(number: Int) -> Text? { read_file("book/page-{number.zero_pad(3)}.svg") }
+// Returns the files that a book is saved as, by their names.
+fn files_of(made: Book, name: Name?) -> Map<Text, Text> {
+  Map.of(sheet.draw_book(made, name), page => (page_name(page.number), page.svg))
+}
 
 test "a book is saved, and then its contents are printed" with scenarios {
   set_time_limit(120s)
@@ -310,16 +327,17 @@ test "a book is saved, and then its contents are printed" with scenarios {
 
   with_tool(() => {
     expect run_command("{arguments} --out book") == CommandResult { stdout: "{contents}\n" }
-    expect saved_pages() == List.filled_by(last - first + 1, index => first + index)
+    expect files_in("book").keys()
+      == List.filled_by(last - first + 1, index => page_name(first + index))
   })
 }
 
 test "the saved pages are the book's, with its title" with scenarios {
-  pages = sheet.draw_book(Book(book_list.parse("2xcalm:5"), 3, 7), Name.read("Kite Day"))
+  expected = files_of(Book(book_list.parse("2xcalm:5"), 3, 7), Name.read("Kite Day"))
   with_tool(() => {
     expect run_command("--book 2xcalm:5 -s 3 --first-page 7 --title 'Kite Day' -o book").exit_code
       == 0
-    expect pages.all(page => saved_page(page.number) == page.svg)
+    expect files_in("book") == expected
   })
 }
 
@@ -331,11 +349,11 @@ test "with no seed, each run makes a new book" with scenarios {
 }
 
 test "a book of favorites is the same with any --seed, or none" with scenarios {
-  pages = sheet.draw_book(Book(book_list.parse("calm:5@3,calm:5@4"), 0, 1), none)
+  expected = files_of(Book(book_list.parse("calm:5@3,calm:5@4"), 0, 1), none)
   seed_option = each("", "--seed 3", "--seed 99")
   with_tool(() => {
     expect run_command("--book calm:5@3,calm:5@4 -o book {seed_option}").exit_code == 0
-    expect pages.all(page => saved_page(page.number) == page.svg)
+    expect files_in("book") == expected
   })
 }
 
@@ -348,13 +366,8 @@ test "--help shows how to ask for a favorite" with scenarios {
 test "a second book is refused, and the first is left untouched" with scenarios {
   with_tool(() => {
     expect run_command("--book 2xcalm:5 --seed 9 --out book").exit_code == 0
-    before = saved_pages().map(number => saved_page(number))
-    expect run_command("--book calm --seed 1 --out book") == CommandResult {
-      exit_code: 1,
-      stderr: "kites: the --out folder must be empty, so that two books never mix, but it holds page-001.svg\n",
-    }
-
-    expect saved_pages().map(number => saved_page(number)) == before
+    expect refusal("--book calm --seed 1 --out book", exit_code: 1)
+      == "kites: the --out folder must be empty, so that two books never mix, but it holds page-001.svg\n"
   })
 }
 
@@ -362,9 +375,8 @@ test "a folder that looks empty is refused with the name of its hidden file" wit
   hidden = each(".page-004.svg.9515c57b9738dea7.saving~", ".DS_Store")
   with_tool(() => {
     write_file("book/{hidden}", "old")
-    refusal = run_command("--book calm --seed 1 --out book")
-    expect refusal.exit_code == 1 and refusal.stdout == "" and files_in("book").keys() == [hidden]
-    expect refusal.stderr.contains("must be empty") and refusal.stderr.contains(hidden)
+    message = refusal("--book calm --seed 1 --out book", exit_code: 1)
+    expect message.contains("must be empty") and message.contains(hidden)
   })
 }
 
@@ -387,12 +399,9 @@ test "whatever a folder holds, the refusal names the first of it and no more" wi
       }
     })
 
-    before = main_host().run_function(() => io.list("book"))
-    refusal = run_command("--book calm:5 --seed 1 --out book")
-    expect refusal.exit_code == 1 and refusal.stdout == ""
-    expect refusal.stderr.contains("must be empty")
-    expect held.filter(name => refusal.stderr.contains(name)) == [held[0]]
-    expect main_host().run_function(() => io.list("book")) == before
+    message = refusal("--book calm:5 --seed 1 --out book", exit_code: 1)
+    expect message.contains("must be empty")
+    expect held.filter(name => message.contains(name)) == [held[0]]
   })
 }
 
@@ -400,14 +409,6 @@ test "two books that are saved at once don't mix, even with different page numbe
   set_time_limit(120s)
   with_tool(() => {
     check_concurrent("--book calm:5 -s 1 -o book", "--book calm:5 -s 2 --first-page 5 -o book")
-  })
-}
-
-// Returns the text of each file in a folder, by its name. A missing folder has none.
-fn files_in(folder: Path) -> Map<Text, Text> {
-  main_host().run_function(() => {
-    names = io.list_names(folder) catch io.Error { reason: :missing, .. } { [] }
-    Map.of(names, name => (name, io.read_text("{folder}/{name}")))
   })
 }
 
@@ -503,7 +504,7 @@ test "a file that someone else saves under a page's name is never removed" with 
       1m,
       () => run_command("--book 2xcalm:5 -s 1 -o book"),
       _ => {
-        is_free = saved_page(2) is none
+        is_free = not files_in("book").has("page-002.svg")
         if is_free { write_file("book/page-002.svg", "theirs") }
         is_free
       },
@@ -511,7 +512,7 @@ test "a file that someone else saves under a page's name is never removed" with 
 
     if is_theirs == true {
       expect done.exit_code == 1 and done.stdout == ""
-      expect files_in("book").keys() == ["page-002.svg"] and saved_page(2) == "theirs"
+      expect files_in("book") == Map.of_pairs([("page-002.svg", "theirs")])
     }
   })
 }
@@ -547,9 +548,7 @@ test "however a folder's path is written, the run does the same" with scenarios 
 
 test "a book can't be saved in a file" with scenarios {
   with_tool(() => {
-    refusal = run_command("--book calm:5 -o old.svg")
-    expect refusal.exit_code == 1 and refusal.stdout == "" and refusal.stderr.contains("old.svg")
-    expect read_file("old.svg") == "old"
+    expect refusal("--book calm:5 -o old.svg", exit_code: 1).contains("old.svg")
   })
 }
 
@@ -559,7 +558,7 @@ test "if the disk fills up partway, no pages are left and no contents are printe
     main_host().edit_disk(disk => { disk.free_bytes = 20_000 })
     failed = run_command("--book 3xcalm:5 -s 1 -o book")
     expect failed.exit_code == 1 and failed.stdout == "" and failed.stderr.contains("page-002.svg")
-    expect saved_pages().is_empty()
+    expect files_in("book").is_empty()
   })
 }
 
@@ -591,9 +590,5 @@ test "wrong options for a book are refused, and nothing is written" with scenari
     ("--first-page 1 --out book", "--first-page can only go with --book"),
   )
 
-  with_tool(() => {
-    refusal = run_command(arguments)
-    expect refusal.exit_code == 2 and refusal.stdout == "" and refusal.stderr.contains(message)
-    expect main_host().edit_disk(disk => not disk.is_folder("book") and not disk.files.has("book"))
-  })
+  with_tool(() => { expect refusal(arguments, exit_code: 2).contains(message) })
 }
