@@ -158,19 +158,6 @@ test "a wrong command line is refused, and nothing is saved" with scenarios {
   })
 }
 
-test "a second --book is refused, and both favorites can go in one list" with scenarios {
-  with_tool(() => {
-    expect refusal("--book calm@1 --book breezy@2 --out book", exit_code: 2).contains("--book")
-    expect run_command("--book calm@1,breezy@2 --out book") == CommandResult {
-      stdout: """
-        1. calm, size 6, seed 1, detours 3, page 1, answer on page 3
-        2. breezy, size 7, seed 2, detours 8, page 2, answer on page 3
-
-        """,
-    }
-  })
-}
-
 test "any option that's given twice is refused by name, and nothing is written" with scenarios {
   (short, long, value, others) = each(
     ("-g", "--grade", "calm", "-o new"),
@@ -299,6 +286,13 @@ test "a favorite has its own seed, in its own size or the usual one" with scenar
   )
 }
 
+test "a list can have nothing but favorites, and then needs no --seed" with scenarios {
+  expect_book("--book calm@1,breezy@2", first_page: 1, last_page: 3, contents: """
+    1. calm, size 6, seed 1, detours 3, page 1, answer on page 3
+    2. breezy, size 7, seed 2, detours 8, page 2, answer on page 3
+    """)
+}
+
 test "favorites use up none of the others' seeds, and are numbered among them" with scenarios {
   set_time_limit(120s)
   expect_book(
@@ -396,30 +390,37 @@ test "a second book is refused, and the first is left untouched" with scenarios 
   })
 }
 
-test "a folder that looks empty is refused with the name of its hidden file" with scenarios {
-  hidden = each(".page-004.svg.9515c57b9738dea7.saving~", ".DS_Store")
-  with_tool(() => {
-    write_file("book/{hidden}", "old")
-    message = refusal("--book calm --seed 1 --out book", exit_code: 1)
-    expect message.contains("must be empty") and message.contains(hidden)
-  })
-}
+type EntryKind = file | folder | broken_link
 
 test "whatever a folder holds, the refusal names the first of it and no more" with scenarios {
   set_time_limit(120s)
-  in_order = ["#draft", ".DS_Store", "Proofs for Friday", "notes.txt", "page-001.svg", "עותק"]
-  subset = each(1..64)
-  held =
-    [0, 1, 2, 3, 4, 5].filter(index => (subset >> index) & 1 == 1).map(index => in_order[index])
-  kind = each("file", "folder", "link")
+  left_by_a_killed_run = ".page-004.svg.9515c57b9738dea7.saving~"
+  in_order = [
+    "#draft",
+    ".DS_Store",
+    left_by_a_killed_run,
+    "Proofs for Friday",
+    "notes.txt",
+    "page-001.svg",
+    "עותק",
+  ]
+
+  // Each name is tried as the first in the folder, with every mix of those that sort after it.
+  first = each(0..in_order.size)
+  var held: List<Text> = [in_order[first]]
+  for name in in_order[first + 1..] {
+    if each(false, true) { held.push(name) }
+  }
+
+  kind = each(EntryKind.all)
   with_tool(() => {
     main_host().run_function(() => {
       io.make_folders("book")
       for name in held {
         match kind {
-          "file" => io.save("book/{name}", "old")
-          "folder" => io.make_folders("book/{name}")
-          else => file_details.make_symlink("nowhere", "book/{name}")
+          :file => io.save("book/{name}", "old")
+          :folder => io.make_folders("book/{name}")
+          :broken_link => file_details.make_symlink("nowhere", "book/{name}")
         }
       }
     })
@@ -478,26 +479,38 @@ fn Meddling.carry_out(self) {
   }
 }
 
+const small_book = "--book 2xcalm:5 -s 1"
+
+// Saves the small book in `book`, and calls `meanwhile` just before one of its file operations. The
+// test runs once for each operation. There's no second result if the run ended before it got there.
+fn save_interrupted<T>(meanwhile: concurrent fn() -> T) -> (CommandResult, T?) {
+  more_than_needed = 50
+  operation = each(1..=more_than_needed)
+  (done, seen) = sim.pause_at_file_operation(
+    operation,
+    1m,
+    () => run_command("{small_book} -o book"),
+    _ => meanwhile(),
+  )
+
+  // If a run ever gets this far, its later operations are being left out.
+  if operation == more_than_needed { expect seen is none }
+  (done, seen)
+}
+
 test "a run keeps to its own folder, whatever is done to that and whenever" with scenarios {
   set_time_limit(120s)
   meddling = each(Meddling.all)
-  operation = each(1..=50)
   with_tool(() => {
-    success = run_command("--book 2xcalm:5 -s 1 -o alone")
+    success = run_command("{small_book} -o alone")
     whole = files_in("alone")
     meddling.prepare()
-    (done, seen) = sim.pause_at_file_operation(
-      operation,
-      1m,
-      () => run_command("--book 2xcalm:5 -s 1 -o book"),
-      _ => {
-        before = files_in("book")
-        meddling.carry_out()
-        (before, files_in("book"))
-      },
-    )
+    (done, seen) = save_interrupted(() => {
+      before = files_in("book")
+      meddling.carry_out()
+      (before, files_in("book"))
+    })
 
-    if operation == 50 { expect seen is none }  // So no operation was left out.
     (saved_so_far, theirs) = seen else return
     is_failure = done.exit_code == 1 and done.stdout == ""
     if saved_so_far.is_empty() and files_in("old").is_empty() {
@@ -521,19 +534,13 @@ test "a run keeps to its own folder, whatever is done to that and whenever" with
 
 test "a file that someone else saves under a page's name is never removed" with scenarios {
   set_time_limit(120s)
-  operation = each(1..=50)
   with_tool(() => {
     main_host().run_function(() => io.make_folders("book"))
-    (done, is_theirs) = sim.pause_at_file_operation(
-      operation,
-      1m,
-      () => run_command("--book 2xcalm:5 -s 1 -o book"),
-      _ => {
-        is_free = not files_in("book").has("page-002.svg")
-        if is_free { write_file("book/page-002.svg", "theirs") }
-        is_free
-      },
-    )
+    (done, is_theirs) = save_interrupted(() => {
+      is_free = not files_in("book").has("page-002.svg")
+      if is_free { write_file("book/page-002.svg", "theirs") }
+      is_free
+    })
 
     if is_theirs == true {
       expect done.exit_code == 1 and done.stdout == ""
@@ -542,22 +549,24 @@ test "a file that someone else saves under a page's name is never removed" with 
   })
 }
 
+type FolderState = missing | empty | link | used
+
 test "however a folder's path is written, the run does the same" with scenarios {
   set_time_limit(120s)
   spelling = each("book/.", "book/", "book/./", "book/./.", "./book//.", "/here/book/.")
-  state = each("missing", "empty", "link", "used")
+  state = each(FolderState.all)
   var outcomes = List<(CommandResult, Map<Text, Text>)>()
   with_tool(() => {
     for path in ["book", spelling] {
       main_host().run_function(() => {
         io.remove_tree("book")
         io.remove_tree("real")
-        if state != "missing" {
-          io.make_folders(if state == "link" { "real" } else { "book" })
+        if state is not :missing {
+          io.make_folders(if state is :link { "real" } else { "book" })
         }
 
-        if state == "link" { file_details.make_symlink("real", "book") }
-        if state == "used" { io.save("book/notes.txt", "old") }
+        if state is :link { file_details.make_symlink("real", "book") }
+        if state is :used { io.save("book/notes.txt", "old") }
       })
 
       outcomes.push((run_command("--book calm --seed 1 --out {path}"), files_in("book")))
@@ -565,7 +574,7 @@ test "however a folder's path is written, the run does the same" with scenarios 
   })
 
   expect outcomes[1] == outcomes[0]
-  if state != "used" {
+  if state is not :used {
     expect outcomes[1].0
       == CommandResult { stdout: "1. calm, size 6, seed 1, detours 3, page 1, answer on page 2\n" }
   }
@@ -606,6 +615,7 @@ test "wrong options for a book are refused, and nothing is written" with scenari
       "calm:5@4766 and calm:5@4770 are the same puzzle",
     ),
     ("--book calm --title ' ' --out book", "1 to 40 characters"),
+    ("--book calm@1 --book breezy@2 --out book", "--book was given twice"),
     ("--book calm", "--book needs --out FOLDER"),
     ("--book calm --grade calm --out book", "can't go with --grade, --size or --answer"),
     ("--book calm --size 6 --out book", "can't go with --grade, --size or --answer"),
