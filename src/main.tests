@@ -92,12 +92,17 @@ test "wrong options for a book are refused, and nothing is written" with scenari
       "--book calm:5@4766,calm:5@4770 --out book",
       "calm:5@4766 and calm:5@4770 are the same puzzle",
     ),
+    (
+      "--book calm:5@4767,breezy,calm:5@4768 --out book",
+      "calm:5@4767 and calm:5@4768 are the same puzzle",
+    ),
     ("--book calm --title ' ' --out book", "1 to 40 characters"),
     ("--book calm@1 --book breezy@2 --out book", "--book was given twice"),
     ("--book calm", "--book needs --out FOLDER"),
     ("--book calm --grade calm --out book", "can't go with --grade, --size or --answer"),
     ("--book calm --size 6 --out book", "can't go with --grade, --size or --answer"),
     ("--book calm --answer corner --out book", "can't go with --grade, --size or --answer"),
+    ("--book calm --answer full --out book", "can't go with --grade, --size or --answer"),
     ("--book calm --first-page 0 --out book", "1 to 900"),
     ("--book calm --first-page 901 --out book", "1 to 900"),
     ("--first-page 1 --out book", "--first-page can only go with --book"),

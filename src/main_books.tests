@@ -140,6 +140,37 @@ test "favorites use up none of the others' seeds, and are numbered among them" w
   )
 }
 
+test "skipping a favorite's puzzle moves the later seeds up too" with scenarios {
+  expect_book("--book calm,calm@5,breezy --seed 5", first_page: 1, last_page: 4, contents: """
+    1. calm, size 6, seed 6, detours 4, page 1, answer on page 4
+    2. calm, size 6, seed 5, detours 4, page 2, answer on page 4
+    3. breezy, size 7, seed 7, detours 9, page 3, answer on page 4
+    """)
+}
+
+test "a favorite's seed drops its leading zeros, and -0 is 0" with scenarios {
+  expect_book(
+    "--book 11xcalm:5,calm:5@04770,calm@-0 --seed 4764 --first-page 95",
+    first_page: 95,
+    last_page: 110,
+    contents: """
+      1. calm, size 5, seed 4764, detours 2, page 95, answer on page 108
+      2. calm, size 5, seed 4765, detours 2, page 96, answer on page 108
+      3. calm, size 5, seed 4772, detours 2, page 97, answer on page 108
+      4. calm, size 5, seed 4775, detours 2, page 98, answer on page 108
+      5. calm, size 5, seed 4777, detours 2, page 99, answer on page 108
+      6. calm, size 5, seed 4767, detours 3, page 100, answer on page 108
+      7. calm, size 5, seed 4769, detours 3, page 101, answer on page 109
+      8. calm, size 5, seed 4771, detours 3, page 102, answer on page 109
+      9. calm, size 5, seed 4773, detours 3, page 103, answer on page 109
+      10. calm, size 5, seed 4774, detours 3, page 104, answer on page 109
+      11. calm, size 5, seed 4776, detours 3, page 105, answer on page 109
+      12. calm, size 5, seed 4770, detours 3, page 106, answer on page 109
+      13. calm, size 6, seed 0, detours 4, page 107, answer on page 110
+      """,
+  )
+}
+
 test "a tie between favorites and others goes by the list, and not by their seeds" with scenarios {
   expect_book(
     "--book calm:5@4771,calm:5,calm:5@4766 --seed 4769",

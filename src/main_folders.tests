@@ -100,9 +100,14 @@ test "however a folder's path is written, the run does the same" with scenarios 
   }
 }
 
-test "a book can't be saved in a file" with scenarios {
+test "a book can't be saved in a file, such as an earlier sheet" with scenarios {
+  set_time_limit(120s)
   with_tool(() => {
-    expect refusal("--book calm:5 -o old.svg", exit_code: 1).contains("old.svg")
+    expect run_command("--grade stormy --size 10 --seed 1 --answer full --out answer.svg")
+      == CommandResult {}
+    for file in ["answer.svg", "old.svg"] {
+      expect refusal("--book calm --seed 1 --out {file}", exit_code: 1).contains(file)
+    }
   })
 }
 

@@ -53,6 +53,19 @@ test "--title heads a sheet, which keeps its own title" with scenarios {
   })
 }
 
+test "a name goes above the heading, which closes up to make room" with scenarios {
+  head = """
+    <text id="festival" x="370" y="79" font-size="20" font-weight="bold" text-anchor="middle" direction="rtl" xml:space="preserve">2027 חיפה KITE!</text>
+    <text x="370" y="114" font-size="30" font-weight="bold" text-anchor="middle">Untangle the Kite Strings</text>
+    <text x="370" y="136" font-size="16" text-anchor="middle">Join each kite to its flyer with a string that goes up, down, left and right.</text>
+    <text x="370" y="157" font-size="16" text-anchor="middle">Strings never cross, and every square holds exactly one.</text>
+    """
+
+  with_tool(() => {
+    expect run_command("--size 5 --seed 1 --title '2027 חיפה KITE!'").stdout.contains(head)
+  })
+}
+
 test "with no seed, each run makes a new puzzle" with scenarios {
   with_tool(() => {
     pages = List.filled_by(10, _ => run_command("-g calm").stdout)
