@@ -12,8 +12,7 @@ pub type Choice { pub readonly seed: Int, pub readonly puzzle: Puzzle }
   claim @puzzle == maker.make(@puzzle.side, grade.of(@puzzle), @seed)
 
 pub fn Choice.new(request: Request, seed: Int) -> Choice {
-  claim result.seed == seed
-  claim result.puzzle.side == request.side and grade.of(result.puzzle) == request.level
+  claim result.seed == seed and has_grade_and_size(result, request)
 
   Choice { seed, puzzle: maker.make(request.side, request.level, seed) }
 }
@@ -28,6 +27,82 @@ pub fn SameFavorite.message(self) -> LogLine {
   "in --book, {@earlier.as_entry()} and {@later.as_entry()} are the same puzzle, perhaps turned or mirrored. A book can only have it once, so remove one or change its seed"
 }
 
+// Returns a puzzle for each request, in the same order.
+pub fn choose(requests: [Request], first_seed: Int) -> List<Choice> {
+  claim if succeeds { has_no_repeats(result) and meet_in_order(result, requests) }
+  claim if fails { has_same_favorite_twice(requests) }
+
+  // The favorites go in first, so that the others skip their puzzles wherever they are in the list.
+  var choices = make_favorites(requests), seed = first_seed
+  for i, request in requests {
+    invariant has_no_repeats(choices)
+
+    // The earlier requests have their puzzles, and after those are the favorites still to come.
+    invariant meet_in_order(choices, requests[..i] + favorites_in(requests[i..]))
+
+    if request.seed is not none { continue }
+    next = first_new_choice(request, seed, choices)
+    seed = seed_after(next.seed)
+    choices.insert(i, next)
+  }
+
+  choices
+}
+
+// Returns the favorites' puzzles, in the list's order.
+fn make_favorites(requests: [Request]) -> List<Choice> {
+  claim if succeeds {
+    has_no_repeats(result) and meet_in_order(result, favorites_in(requests))
+  }
+
+  claim if fails { has_same_favorite_twice(requests) }
+
+  var favorites = List<Choice>()
+  for i, request in requests {
+    invariant has_no_repeats(favorites) and meet_in_order(favorites, favorites_in(requests[..i]))
+
+    seed = request.seed else continue
+    later = Choice(request, seed)
+    if find_repeat(later, favorites) is some(earlier) { fail SameFavorite { earlier, later } }
+    favorites.push(later)
+  }
+
+  favorites
+}
+
+// Tries each seed from this one up. Even the smallest grid has far more puzzles than a book holds.
+fn first_new_choice(request: Request, first_seed: Int, choices: [Choice]) -> Choice {
+  claim has_grade_and_size(result, request) and is_new(result, choices)
+
+  var seed = first_seed
+  loop {
+    candidate = Choice(request, seed)
+    if find_repeat(candidate, choices) is none { return candidate }
+    seed = seed_after(seed)
+  }
+}
+
+fn find_repeat(candidate: Choice, choices: [Choice]) -> Choice? {
+  claim if result is some(other) {
+    choices.has(other) and is_repeat(candidate.puzzle, other.puzzle)
+  } else {
+    is_new(candidate, choices)
+  }
+
+  for other in choices {
+    proof symmetry.repeating_is_mutual(other.puzzle, candidate.puzzle)
+    if symmetry.repeats(candidate.puzzle, other.puzzle) { return other }
+  }
+
+  none
+}
+
+fn seed_after(seed: Int) -> Int {
+  if seed == Int.max_value() { 0 } else { seed + 1 }
+}
+
+// The rest of this file defines the terms that the claims use.
+
 pub spec fn has_no_repeats(choices: [Choice]) -> Bool {
   every i, a in choices {
     every j, b in choices {
@@ -36,10 +111,26 @@ pub spec fn has_no_repeats(choices: [Choice]) -> Bool {
   }
 }
 
+// Whether it repeats none of them.
+spec fn is_new(candidate: Choice, choices: [Choice]) -> Bool {
+  every other in choices { has_no_repeats([candidate, other]) }
+}
+
+// Whether there's a puzzle for each request, in the same order.
+spec fn meet_in_order(choices: [Choice], requests: [Request]) -> Bool {
+  choices.size == requests.size and every i, request in requests { meets(choices[i], request) }
+}
+
 spec fn meets(chosen: Choice, request: Request) -> Bool {
-  chosen.puzzle.side == request.side
-    and grade.of(chosen.puzzle) == request.level
-    and if request.seed is some(seed) { chosen.seed == seed }
+  has_grade_and_size(chosen, request) and if request.seed is some(seed) { chosen.seed == seed }
+}
+
+spec fn has_grade_and_size(chosen: Choice, request: Request) -> Bool {
+  chosen.puzzle.side == request.side and grade.of(chosen.puzzle) == request.level
+}
+
+spec fn favorites_in(requests: [Request]) -> List<Request> {
+  requests.filter(request => request.seed is not none)
 }
 
 pub spec fn has_same_favorite_twice(requests: [Request]) -> Bool {
@@ -54,117 +145,4 @@ pub spec fn has_same_favorite_twice(requests: [Request]) -> Bool {
         )
     }
   }
-}
-
-spec fn differ(slots: [Choice?]) -> Bool {
-  every i, a in slots {
-    every j, b in slots {
-      if i != j and a is some(one) and b is some(other) { not is_repeat(one.puzzle, other.puzzle) }
-    }
-  }
-}
-
-// Returns a puzzle for each request, in the same order.
-pub fn choose(requests: [Request], first_seed: Int) -> List<Choice> {
-  claim if succeeds { result.size == requests.size and has_no_repeats(result) }
-  claim if succeeds {
-    every i, request in requests { meets(result[i], request) }
-  }
-
-  claim if fails { has_same_favorite_twice(requests) }
-
-  // The favorites go in first, so that the others skip their puzzles wherever they are in the list.
-  var slots = place_favorites(requests), seed = first_seed
-  for i, request in requests {
-    invariant slots.size == requests.size and differ(slots)
-    invariant every k, slot in slots {
-      if slot is some(chosen) {
-        meets(chosen, requests[k])
-      } else {
-        k >= i and requests[k].seed is none
-      }
-    }
-
-    if request.seed is not none { continue }
-    next = first_new_choice(request, seed, slots)
-    seed = seed_after(next.seed)
-    slots[i] = next
-  }
-
-  slots.map(slot => slot else panic("every slot has been filled"))
-}
-
-// Returns a slot for each request, and fills those of the favorites.
-fn place_favorites(requests: [Request]) -> List<Choice?> {
-  claim if succeeds {
-    result.size == requests.size and differ(result) and holds_favorites(result, requests)
-  }
-
-  claim if fails { has_same_favorite_twice(requests) }
-
-  var slots = List<Choice?>()
-  for i, request in requests {
-    invariant slots.size == i and differ(slots) and holds_favorites(slots, requests)
-
-    favorite = request.seed.map(seed => Choice(request, seed))
-    if favorite is some(later) and find_repeat(later, slots) is some(earlier) {
-      fail SameFavorite { earlier, later }
-    }
-
-    slots.push(favorite)
-  }
-
-  slots
-}
-
-spec fn holds_favorites(slots: [Choice?], requests: [Request]) -> Bool {
-  slots.size <= requests.size and every i, slot in slots {
-    if slot is some(chosen) {
-      requests[i].seed is not none and meets(chosen, requests[i])
-    } else {
-      requests[i].seed is none
-    }
-  }
-}
-
-// Tries each seed from this one up. Even the smallest grid has far more puzzles than a book holds.
-fn first_new_choice(request: Request, first_seed: Int, slots: [Choice?]) -> Choice {
-  claim result.puzzle.side == request.side and grade.of(result.puzzle) == request.level
-  claim is_new(result, slots)
-
-  var seed = first_seed
-  loop {
-    candidate = Choice(request, seed)
-    if find_repeat(candidate, slots) is none { return candidate }
-    seed = seed_after(seed)
-  }
-}
-
-spec fn is_new(candidate: Choice, slots: [Choice?]) -> Bool {
-  every slot in slots {
-    if slot is some(other) {
-      not is_repeat(candidate.puzzle, other.puzzle)
-        and not is_repeat(other.puzzle, candidate.puzzle)
-    }
-  }
-}
-
-fn find_repeat(candidate: Choice, slots: [Choice?]) -> Choice? {
-  claim if result is some(other) {
-    slots.has(other) and is_repeat(candidate.puzzle, other.puzzle)
-  } else {
-    is_new(candidate, slots)
-  }
-
-  for slot in slots {
-    other = slot else continue
-    proof symmetry.repeating_is_mutual(other.puzzle, candidate.puzzle)
-    if symmetry.repeats(candidate.puzzle, other.puzzle) { return other }
-  }
-
-  none
-}
-
-fn seed_after(seed: Int) -> Int {
-  if seed == Int.max_value() { 0 } else { seed + 1 }
 }
