@@ -7,10 +7,11 @@ drawn and by the square that it's in, and not by its class.
 import cmath
 import itertools
 import math
-import os
 import re
-import subprocess
 import xml.etree.ElementTree as ElementTree
+
+from program import run
+from svg_reading import numbers
 
 PAIRS = {
     "A": ("Ada’s", "diamond"),
@@ -23,10 +24,6 @@ PAIRS = {
     "H": ("Hana’s", "hexagon"),
     "J": ("Jo’s", "swallow"),
 }
-
-
-def numbers(text):
-    return [float(number) for number in re.findall(r"-?(?:\d+\.?\d*|\.\d+)", text)]
 
 
 def path_points(path):
@@ -144,8 +141,7 @@ class Board:
 
 def read_sheet(side, answer):
     """Returns the shapes in each part of the page, having checked how those are laid out."""
-    options = ["--size", str(side), "--seed", "1", "--answer", answer]
-    svg = ElementTree.fromstring(subprocess.check_output([os.environ["PROGRAM"], *options]))
+    svg = ElementTree.fromstring(run("--size", side, "--seed", 1, "--answer", answer))
     assert (svg.get("width"), svg.get("height")) == ("148mm", "210mm")
     assert svg.get("viewBox") == "0 0 740 1050"
     parts = {group.get("id"): shapes_in(group) for group in svg.findall("*[@id]")}

@@ -4,16 +4,15 @@ and that a festival's name reads in order."""
 import html
 import itertools
 import json
-import os
 import pathlib
 import re
 import shutil
 import subprocess
-import sys
+
+from program import run, skip
 
 if not shutil.which("chromium"):
-    pathlib.Path(os.environ["SKIP_FILE"]).write_text("Chromium isn't installed")
-    sys.exit()
+    skip("Chromium isn't installed")
 
 # Each page is measured in its own font, and in a wide one. The boxes are in the page's units. A
 # text's is as high as its ink, and it's left out if it's a letter on a grid.
@@ -47,10 +46,6 @@ const names = [...document.querySelectorAll("#festival")].map(name => [
 ]);
 document.body.textContent = JSON.stringify([pages, names]);
 """
-
-
-def run(*options):
-    return subprocess.check_output([os.environ["PROGRAM"], *options], encoding="utf-8")
 
 
 # The widest character of each kind, some tall ones, and accents that pile up.

@@ -4,19 +4,16 @@ import os
 import pathlib
 import shutil
 import signal
-import subprocess
-import sys
 import tempfile
 
+from program import finish, run, skip, start
+
 TOP = os.getcwd()
-
-
-def command(seed, folder, *options):
-    return [os.environ["PROGRAM"], "--book", "24xcalm:5", "-s", str(seed), "-o", folder, *options]
+BOOK = ["--book", "24xcalm:5"]
 
 
 def make_book(seed, folder, *options):
-    return subprocess.check_output(command(seed, folder, *options), timeout=60)
+    return run(*BOOK, "-s", seed, "-o", folder, *options)
 
 
 def files_in(folder):
@@ -32,24 +29,23 @@ def save_during(change, is_link=False):
             os.mkdir("real")
             os.symlink("real", "book")
 
-        run = subprocess.Popen(command(1, "book"), stdout=subprocess.PIPE)
-        while not os.path.exists("book/page-002.svg") and run.poll() is None:
+        process = start(*BOOK, "-s", 1, "-o", "book")
+        while not os.path.exists("book/page-002.svg") and process.poll() is None:
             pass
-        run.send_signal(signal.SIGSTOP)
+        process.send_signal(signal.SIGSTOP)
         try:
-            if run.returncode is None:
-                os.waitid(os.P_PID, run.pid, os.WSTOPPED | os.WEXITED | os.WNOWAIT)
+            if process.returncode is None:
+                os.waitid(os.P_PID, process.pid, os.WSTOPPED | os.WEXITED | os.WNOWAIT)
             is_partway = not os.path.exists("book/page-027.svg")
             if is_partway:
                 change()
         finally:
-            run.send_signal(signal.SIGCONT)
-            output = run.communicate(timeout=60)[0]
+            process.send_signal(signal.SIGCONT)
+            outcome = finish(process)
         if is_partway:
-            return run.returncode, output
+            return outcome
 
-    pathlib.Path(os.environ["SKIP_FILE"]).write_text("every save ended before it could be stopped")
-    sys.exit()
+    skip("every save ended before it could be stopped")
 
 
 def replace_with_book():
@@ -87,5 +83,5 @@ assert files_in("old") == first and files_in("book") == {}
 assert save_during(point_at_finished_book, is_link=True) == (0, contents)
 assert files_in("real") == first and files_in("finished") == later
 
-assert save_during(remove_and_make_book) == (1, b"")
+assert save_during(remove_and_make_book) == (1, "")
 assert files_in("book") == second

@@ -6,43 +6,18 @@ A plain model works out what each book should hold, from the sheets that single 
 import itertools
 import os
 import re
-import subprocess
 import tempfile
 import xml.etree.ElementTree as ElementTree
 from collections import namedtuple
 
-SVG = "{http://www.w3.org/2000/svg}"
+from program import run
+from svg_reading import SVG, markers, numbers, strings_in, words_in
+
 USUAL_SIZES = {"calm": 6, "breezy": 7, "gusty": 8, "stormy": 9}
 LARGEST_SEED = 2**63 - 1
 ENTRY = r"(?:(\d+)x)?([a-z]+)(?::(\d+))?(?:@(-?\d+))?"
 
 Puzzle = namedtuple("Puzzle", "grade side seed detours strings")
-
-
-def run(*options):
-    return subprocess.check_output([os.environ["PROGRAM"], *map(str, options)])
-
-
-def numbers(text):
-    return [float(number) for number in re.findall(r"[\d.]+", text)]
-
-
-def cells_in(text):
-    return [(int(y) // 100, int(x) // 100) for x, y in re.findall(r"(\d+),(\d+)", text)]
-
-
-def strings_in(group):
-    return [cells_in(line.get("points")) for line in group.iter(f"{SVG}polyline")]
-
-
-def words_in(group):
-    return [text.text for text in group.iter(f"{SVG}text")]
-
-
-def markers(group, role):
-    """Returns the letter and the cell of each marker with this role."""
-    found = group.findall(f".//*[@class='{role}']")
-    return sorted((words_in(marker)[0], cells_in(marker.get("transform"))[0]) for marker in found)
 
 
 def make_alone(grade, side, seed):
@@ -146,7 +121,7 @@ def check_book(entries, seed, first_page, title):
         answer = answers[answer_page][labels[-1]]
         assert strings_in(answer) == strings and markers(answer, "end") == sorted(kites + flyers)
 
-    assert contents.decode() == "".join(lines)
+    assert contents == "".join(lines)
     assert [label for on_page in answers.values() for label in on_page] == labels
     return skipped
 

@@ -1,11 +1,9 @@
 #!/usr/bin/env python3
 """Reads the built program's sheets as a solver would, and checks every rule from the SVG alone."""
-import os
-import re
-import subprocess
 import xml.etree.ElementTree as ElementTree
 
-SVG = "{http://www.w3.org/2000/svg}"
+from program import run
+from svg_reading import markers, strings_in
 
 # Each grade's detours and sizes, as README.md gives them.
 GRADES = {
@@ -17,24 +15,8 @@ GRADES = {
 
 
 def make_sheet(grade, side, seed, answer):
-    options = ["--grade", grade, "--size", str(side), "--seed", str(seed), "--answer", answer]
-    return ElementTree.fromstring(subprocess.check_output([os.environ["PROGRAM"], *options]))
-
-
-def cells_in(text):
-    return [(int(y) // 100, int(x) // 100) for x, y in re.findall(r"(\d+),(\d+)", text)]
-
-
-def markers(group, role):
-    """Returns the letter and the cell of each marker with this role."""
-    return sorted(
-        (marker.find(f".//{SVG}text").text, cells_in(marker.get("transform"))[0])
-        for marker in group.findall(f".//*[@class='{role}']")
-    )
-
-
-def strings_in(group):
-    return [cells_in(line.get("points")) for line in group.iter(f"{SVG}polyline")]
+    options = ["--grade", grade, "--size", side, "--seed", seed, "--answer", answer]
+    return ElementTree.fromstring(run(*options))
 
 
 def distance(a, b):
