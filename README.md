@@ -109,5 +109,5 @@ These proofs are about the puzzles and the book that the program works out. They
 - A list without `@` gives the same book as it did before there were favorites, unless its name reads from the right. test/known_books.sh holds four books to their bytes.
 - Which seeds a book's other puzzles take, how its last ties are broken, and what its pages and contents show. test/read_books.py reads books back, up to the largest, and compares them with a plain model that makes each puzzle in a run of its own.
 - Which names are accepted, and that text fits. test/measure_text.py has Chromium, if it's installed, measure sheets and books with wide and tall names, in the page's font and in DejaVu Sans. A name's size is worked out from an estimate of its width, so a far wider font could overrun the page, and so can a long run of ㊗ or ㊙.
-- Which way a name reads. Each of Unicode's letters, digits, marks and signs is tried as a name's first character, and test/measure_text.py has Chromium say where the words land.
+- Which way a name reads. Each of Unicode's letters, digits, marks and signs is tried as a name's first character, and test/read_names.py has Chromium say where the words land.
 - Saving a book. A write that fails is reported and leaves no pages, and two runs at once never mix their books. A run keeps to its folder when that's renamed, replaced or removed before any one of its file operations, on a simulated disk. test/move_folders.py does the same to the built program, partway through a save.
