@@ -2,6 +2,7 @@
 import markup
 import ./figures { Design }
 import ./grid { Cell, Side }
+import ./layout { ink }
 import ./puzzle { KiteString, Puzzle }
 
 const cell_width = 100
@@ -81,6 +82,6 @@ fn on_grid(side: Side, width: Int, contents: Html) -> Html {
     <path d="{lines}" fill="none" stroke="#9fb6cf" stroke-width="2"/>
     {contents}
     </g>
-    <rect width="{width}" height="{width}" rx="4" fill="none" stroke="#23324a" stroke-width="2.5"/>
+    <rect width="{width}" height="{width}" rx="4" fill="none" stroke="{ink}" stroke-width="2.5"/>
     """
 }

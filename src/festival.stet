@@ -2,10 +2,7 @@
 import markup
 import system
 import unicode
-
-// The name is set on one line. Its usual font size and its room are in the page's units.
-const usual_size = 20
-const line_width = 660
+import ./layout
 
 pub type Name { text: Text }
 
@@ -24,12 +21,12 @@ fn is_forbidden(c: Char) -> Bool {
   unicode.category(c) is :control or c is '\u{fffe}' | '\u{ffff}'
 }
 
-// Draws the name in the middle of the page, just below the bunting.
+// Draws the name in its place at the head of a page.
 pub fn Name.draw(self) -> Html {
   // SVG reads from the left unless it's told otherwise, whatever the letters are.
   direction: Str? = if starts_right_to_left(@text) { "rtl" } else { none }
   """
-    <text id="festival" x="370" y="79" font-size="{font_size(@text)}" font-weight="bold" text-anchor="middle" direction="{direction}" xml:space="preserve">{@text}</text>
+    <text id="festival" x="{layout.middle}" y="{layout.name_y}" font-size="{font_size(@text)}" font-weight="bold" text-anchor="middle" direction="{direction}" xml:space="preserve">{@text}</text>
     """
 }
 
@@ -49,7 +46,8 @@ fn font_size(text: Str) -> F64 {
   height_percent = 60 + 40 * max(most_stacked_marks(text), 1)
 
   // Tenths are rounded down, so that the name still fits.
-  F64(min(1000 * line_width / width_percent, 1000 * usual_size / height_percent)) / 10.0
+  F64(min(1000 * layout.name_width / width_percent, 1000 * layout.name_size / height_percent))
+    / 10.0
 }
 
 fn most_stacked_marks(text: Str) -> Int {

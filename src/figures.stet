@@ -1,6 +1,7 @@
 // Draws the kites and their flyers. Each figure fits a square of 100 units around the origin.
 import markup
 import ./frontier { PairIndex }
+import ./layout { ink }
 
 // A pair shares a color and the flyer's initial, so it can still be matched in black and white.
 pub table Design | flyer: Str | color: Str | tint: Str | skin: Str {
@@ -21,7 +22,7 @@ pub fn Design.letter(self) -> Str { @flyer[..1] }
 
 pub fn kite(design: Design) -> Html {
   """
-    <g fill="{design.color}" stroke="#23324a" stroke-width="2" stroke-linejoin="round" stroke-linecap="round">
+    <g fill="{design.color}" stroke="{ink}" stroke-width="2" stroke-linejoin="round" stroke-linecap="round">
     <g transform="rotate(14 0 -6)">{kite_shape(design)}</g>
     {badge(design, -6)}
     </g>
@@ -30,7 +31,7 @@ pub fn kite(design: Design) -> Html {
 
 pub fn flyer(design: Design) -> Html {
   """
-    <g fill="{design.color}" stroke="#23324a" stroke-width="2" stroke-linejoin="round" stroke-linecap="round">
+    <g fill="{design.color}" stroke="{ink}" stroke-width="2" stroke-linejoin="round" stroke-linecap="round">
     <path d="M-7 26L-10 41H-16M7 26L10 41H16" fill="none" stroke-width="5"/>
     <path d="M-12-3L-25 7L-18 16M12-3L25-8L30-21" fill="none" stroke-width="4.5"/>
     <path d="M30-25Q31-36 40-41" fill="none" stroke-width="1.5"/>
@@ -48,7 +49,7 @@ pub fn flyer(design: Design) -> Html {
 fn badge(design: Design, y: Int) -> Html {
   """
     <circle cy="{y}" r="13.5" fill="#fff" stroke="none"/>
-    <text y="{y + 8}" font-size="22" font-weight="bold" text-anchor="middle" fill="#23324a" stroke="none">{design.letter()}</text>
+    <text y="{y + 8}" font-size="22" font-weight="bold" text-anchor="middle" fill="{ink}" stroke="none">{design.letter()}</text>
     """
 }
 

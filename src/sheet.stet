@@ -1,16 +1,14 @@
-// Lays out single sheets and a book's pages as A5 pages of SVG, at five units to the millimeter.
+// Lays out single sheets and a book's pages as SVG.
 import markup
 import ./board
 import ./book { AnswerPage, Book, Entry }
 import ./festival { Name }
 import ./figures
 import ./grade { Grade }
+import ./layout { Head, ink, middle, page_height, page_width }
 import ./puzzle { Puzzle }
 
 const title = "Untangle the Kite Strings"
-const board_width = 600
-const key_width = 150
-const book_answer_width = 250
 
 // Where the sheet shows the answer.
 pub type AnswerPlace =
@@ -22,9 +20,9 @@ pub data Page { number: Int, svg: Text }
 
 pub fn draw(puzzle: Puzzle, seed: Int, answer: AnswerPlace, name: Name? = none) -> Text {
   (main_grid, corner): (Html, Html) = match answer {
-    :corner => (board.unsolved(puzzle, board_width), corner_key(puzzle))
-    :hidden => (board.unsolved(puzzle, board_width), "")
-    :full => (board.solved(puzzle, board_width), "")
+    :corner => (board.unsolved(puzzle, layout.board_width), corner_key(puzzle))
+    :hidden => (board.unsolved(puzzle, layout.board_width), "")
+    :full => (board.solved(puzzle, layout.board_width), "")
   }
 
   page(puzzle_contents(puzzle, seed, name, main_grid, corner))
@@ -39,13 +37,13 @@ pub fn draw_book(book: Book, name: Name?) -> List<Page> {
 fn puzzle_page(entry: Entry, name: Name?) -> Page {
   puzzle = entry.choice.puzzle
   corner: Html = """
-    <g id="number" transform="translate(670 915)" text-anchor="end">
+    <g id="number" transform="translate({layout.right} {layout.grade_y})" text-anchor="end">
     <text y="26" font-size="28" font-weight="bold">Puzzle {entry.number}</text>
     <text y="49" font-size="15">Answer on page {entry.answer_page}</text>
     </g>
     """
 
-  main_grid = board.unsolved(puzzle, board_width)
+  main_grid = board.unsolved(puzzle, layout.board_width)
   numbered_page(entry.page, puzzle_contents(puzzle, entry.choice.seed, name, main_grid, corner))
 }
 
@@ -53,11 +51,13 @@ fn puzzle_page(entry: Entry, name: Name?) -> Page {
 fn answer_page(answers: AnswerPage, name: Name?) -> Page {
   var contents = head(name, "Answers", [title])
   for index, entry in answers.entries {
+    x = layout.first_answer_x + index % 2 * layout.answer_column_spacing
+    y = layout.first_answer_y + index / 2 * layout.answer_row_spacing
     contents.add("""
 
-      <g id="answer-{entry.number}" transform="translate({95 + index % 2 * 300} {176 + index / 2 * 285})">
+      <g id="answer-{entry.number}" transform="translate({x} {y})">
       <text y="-8" font-size="16" font-weight="bold">Puzzle {entry.number}, page {entry.page}</text>
-      {board.answer_key(entry.choice.puzzle, book_answer_width)}
+      {board.answer_key(entry.choice.puzzle, layout.answer_width)}
       </g>
       """)
   }
@@ -68,7 +68,7 @@ fn answer_page(answers: AnswerPage, name: Name?) -> Page {
 fn numbered_page(number: Int, contents: Html) -> Page {
   svg = page("""
     {contents}
-    <text id="page" x="670" y="1022" font-size="15" font-weight="bold" text-anchor="end">Page {number}</text>
+    <text id="page" x="{layout.right}" y="{layout.footer_y}" font-size="15" font-weight="bold" text-anchor="end">Page {number}</text>
     """)
 
   Page { number, svg }
@@ -82,17 +82,19 @@ fn puzzle_contents(puzzle: Puzzle, seed: Int, name: Name?, main_grid: Html, corn
 
   """
     {head(name, title, instructions)}
-    <g id="puzzle" transform="translate(70 168)">{main_grid}</g>
-    <g id="legend" transform="translate(70 780)">{legend(puzzle.answer.size)}</g>
-    <g id="grade" transform="translate(70 915)">{grade_sign(puzzle)}</g>
+    <g id="puzzle" transform="translate({layout.left} {layout.board_y})">{main_grid}</g>
+    <g id="legend" transform="translate({layout.left} {layout.legend_y})">{legend(puzzle.answer.size)}</g>
+    <g id="grade" transform="translate({layout.left} {layout.grade_y})">{grade_sign(puzzle)}</g>
     {corner}
-    <text x="70" y="1022" font-size="13">{puzzle.side} × {puzzle.side}, seed {seed}</text>
+    <text x="{layout.left}" y="{layout.footer_y}" font-size="13">{puzzle.side} × {puzzle.side}, seed {seed}</text>
     """
 }
 
 fn page(contents: Html) -> Text {
+  width_mm = page_width / layout.units_per_millimeter
+  height_mm = page_height / layout.units_per_millimeter
   svg: Html = """
-    <svg xmlns="http://www.w3.org/2000/svg" width="148mm" height="210mm" viewBox="0 0 740 1050" font-family="'Trebuchet MS', Helvetica, Arial, sans-serif" fill="#23324a">
+    <svg xmlns="http://www.w3.org/2000/svg" width="{width_mm}mm" height="{height_mm}mm" viewBox="0 0 {page_width} {page_height}" font-family="'Trebuchet MS', Helvetica, Arial, sans-serif" fill="{ink}">
     <title>{title}</title>
     {scenery()}
     {contents}
@@ -102,18 +104,18 @@ fn page(contents: Html) -> Text {
   svg.xml() + "\n"
 }
 
-// Draws a heading and the lines below it. They close up to make room for a festival's name.
+// Draws the festival's name if there is one, a heading and the lines below it.
 fn head(name: Name?, heading: Str, lines: [Str]) -> Html {
-  (size, heading_y, lines_y) = if name is none { (42, 98, 128) } else { (30, 114, 136) }
+  place = if name is none { Head.without_name } else { Head.below_name }
   var drawing: Html = if name is some(given) { "{given.draw()}\n" } else { "" }
   drawing.add("""
-    <text x="370" y="{heading_y}" font-size="{size}" font-weight="bold" text-anchor="middle">{heading}</text>
+    <text x="{middle}" y="{place.heading_y}" font-size="{place.heading_size}" font-weight="bold" text-anchor="middle">{heading}</text>
     """)
 
   for index, line in lines {
     drawing.add("""
 
-      <text x="370" y="{lines_y + 21 * index}" font-size="16" text-anchor="middle">{line}</text>
+      <text x="{middle}" y="{place.first_line_y + layout.line_spacing * index}" font-size="16" text-anchor="middle">{line}</text>
       """)
   }
 
@@ -122,9 +124,9 @@ fn head(name: Name?, heading: Str, lines: [Str]) -> Html {
 
 fn corner_key(puzzle: Puzzle) -> Html {
   """
-    <g id="answer" transform="translate(670 1024) rotate(180)">
-    {board.answer_key(puzzle, key_width)}
-    <text x="{key_width + 8}" y="12" font-size="13">Answer key</text>
+    <g id="answer" transform="translate({layout.right} {layout.key_bottom}) rotate(180)">
+    {board.answer_key(puzzle, layout.key_width)}
+    <text x="{layout.key_width + 8}" y="12" font-size="13">Answer key</text>
     </g>
     """
 }
@@ -161,7 +163,7 @@ fn grade_sign(puzzle: Puzzle) -> Html {
   droop = 14 * (Grade.all.size - 1 - Int(level))
   detours = grade.total_detours(puzzle).with_noun("detour", "detours")
   """
-    <g stroke="#23324a" stroke-width="1.5" stroke-linejoin="round" stroke-linecap="round">
+    <g stroke="{ink}" stroke-width="1.5" stroke-linejoin="round" stroke-linecap="round">
     <path d="M4 8V76" stroke-width="3.5"/>
     <g transform="translate(4 12) rotate({droop})"><path d="M10-14L0 0L10 14" fill="none"/>{stripes}</g>
     </g>
@@ -186,18 +188,18 @@ fn scenery() -> Html {
     x = 28 + 38 * index
 
     // The flags follow the parabola that their line hangs in.
-    y = 30 - (x - 370) * (x - 370) * 26 / (370 * 370)
+    y = 30 - (x - middle) * (x - middle) * 26 / (middle * middle)
     flags.add("""
       <path transform="translate({x} {y}) rotate({9 - index})" d="M-13 0H13L0 25Z" fill="{color}"/>
       """)
   }
 
   """
-    <rect width="740" height="1050" fill="#e6f3fc"/>
+    <rect width="{page_width}" height="{page_height}" fill="#e6f3fc"/>
     {clouds}
-    <path d="M0 905Q150 850 370 900T740 880V1050H0Z" fill="#d9edc6"/>
-    <path d="M0 975Q220 1010 440 975T740 960V1050H0Z" fill="#c5e2ab"/>
+    <path d="M0 905Q150 850 {middle} 900T{page_width} 880V{page_height}H0Z" fill="#d9edc6"/>
+    <path d="M0 975Q220 1010 440 975T{page_width} 960V{page_height}H0Z" fill="#c5e2ab"/>
     {flags}
-    <path d="M0 4Q370 56 740 4" fill="none" stroke="#23324a" stroke-width="1.5"/>
+    <path d="M0 4Q{middle} 56 {page_width} 4" fill="none" stroke="{ink}" stroke-width="1.5"/>
     """
 }
