@@ -57,7 +57,7 @@ Once all the pages are saved, it prints the contents, with a line for each puzzl
 3. src/maker.stet repeats that until there's just one routing and the grade is right, which usually takes under a second.
 4. src/sheet.stet draws the page, and src/festival.stet fits the festival's name on it.
 
-For a book, src/book_list.stet reads the list, src/choice.stet chooses puzzles that src/symmetry.stet doesn't find to be repeats, src/book.stet numbers them and their pages, and src/book_folder.stet saves what src/sheet.stet draws.
+For a book, src/book_list.stet reads the list, src/choice.stet chooses puzzles that src/symmetry.stet doesn't find to be repeats, src/book.stet numbers them and their pages, and src/book_folder.stet saves what src/book_pages.stet draws.
 
 ## What's proved, checked and tested
 

@@ -1,6 +1,6 @@
 // Saves a book's pages in a folder of their own.
 import io
-import ./sheet { Page }
+import ./page { Page }
 
 // Has the first name in the folder, which may look empty if all that it holds is hidden.
 pub data NotEmpty { first_name: Text }

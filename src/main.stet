@@ -5,6 +5,7 @@ import io
 import ./book { Book }
 import ./book_folder { NotEmpty }
 import ./book_list
+import ./book_pages
 import ./festival { Name }
 import ./grade { Grade }
 import ./grid { Side }
@@ -101,7 +102,7 @@ fn make_book(list: Str, options: Options, name: Name?) {
     fail wrong_option(same.message())
   }
 
-  book_folder.save(folder, sheet.draw_book(made, name))
+  book_folder.save(folder, book_pages.draw(made, name))
   io.with_stdout(add => add(made.contents()))
 }
 

@@ -2,15 +2,15 @@
 import server/scenarios { CommandResult, run_command }
 import ./book { Book }
 import ./book_list
+import ./book_pages
 import ./festival { Name }
 import ./main { files_in, with_tool }
-import ./sheet
 
 fn page_name(number: Int) -> Text { "page-{number.zero_pad(3)}.svg" }
 
 // Returns the files that a book is saved as, by their names.
 fn files_of(made: Book, name: Name?) -> Map<Text, Text> {
-  Map.of(sheet.draw_book(made, name), page => (page_name(page.number), page.svg))
+  Map.of(book_pages.draw(made, name), page => (page_name(page.number), page.svg))
 }
 
 // Makes a book, and expects just these pages to be saved and these contents to be printed.
