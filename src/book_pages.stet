@@ -16,7 +16,7 @@ pub fn draw(book: Book, name: Name?) -> List<Page> {
 
 fn puzzle_page(entry: Entry, name: Name?) -> Page {
   puzzle = entry.choice.puzzle
-  corner: Html = """
+  number_sign: Html = """
     <g id="number" transform="translate({layout.right} {layout.grade_y})" text-anchor="end">
     <text y="26" font-size="28" font-weight="bold">Puzzle {entry.number}</text>
     <text y="49" font-size="15">Answer on page {entry.answer_page}</text>
@@ -26,13 +26,13 @@ fn puzzle_page(entry: Entry, name: Name?) -> Page {
   main_grid = board.unsolved(puzzle, layout.board_width)
   numbered_page(
     entry.page,
-    sheet.puzzle_contents(puzzle, entry.choice.seed, name, main_grid, corner),
+    sheet.puzzle_contents(puzzle, entry.choice.seed, name, main_grid, number_sign),
   )
 }
 
 // The answers are in two columns, and read across and then down.
 fn answer_page(answers: AnswerPage, name: Name?) -> Page {
-  var contents = frame.head(name, "Answers", [frame.title])
+  var contents = frame.head(name, "Answers", [frame.puzzle_heading])
   for index, entry in answers.entries {
     x = layout.first_answer_x + index % 2 * layout.answer_column_spacing
     y = layout.first_answer_y + index / 2 * layout.answer_row_spacing

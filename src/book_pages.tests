@@ -8,7 +8,7 @@ test "every page of a book shows its number, and the festival's name if there is
   expect pages.map(drawn => drawn.number) == [98, 99, 100, 101, 102, 103, 104, 105, 106]
   for drawn in pages {
     expect drawn.svg.contains(">Page {drawn.number}<")
-      and drawn.svg.contains(">{frame.title}</text>")
+      and drawn.svg.contains(">{frame.puzzle_heading}</text>")
     expect drawn.svg.contains(">Kite Day<") == (name is not none)
   }
 }

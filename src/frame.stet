@@ -4,7 +4,7 @@ import ./festival { Name }
 import ./layout { Head, ink, middle, page_height, page_width }
 import ./scenery
 
-pub const title = "Untangle the Kite Strings"
+pub const puzzle_heading = "Untangle the Kite Strings"
 
 // Returns a whole page of SVG, with the scenery behind its contents.
 pub fn around(contents: Html) -> Text {
@@ -12,7 +12,7 @@ pub fn around(contents: Html) -> Text {
   height_mm = page_height / layout.units_per_millimeter
   svg: Html = """
     <svg xmlns="http://www.w3.org/2000/svg" width="{width_mm}mm" height="{height_mm}mm" viewBox="0 0 {page_width} {page_height}" font-family="'Trebuchet MS', Helvetica, Arial, sans-serif" fill="{ink}">
-    <title>{title}</title>
+    <title>{puzzle_heading}</title>
     {scenery.draw()}
     {contents}
     </svg>

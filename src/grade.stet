@@ -3,7 +3,7 @@ import ./grid { Cell, Side, are_neighbors, distance }
 import ./puzzle { KiteString, Puzzle }
 
 // A larger grid needs more detours, so each grade is only made in the sizes where it's common.
-pub table Grade | title: Str | fewest_detours: Int | smallest: Side | usual: Side | largest: Side {
+pub table Grade | label: Str | fewest_detours: Int | smallest: Side | usual: Side | largest: Side {
   calm          | "Calm"     | 0                   | 5              | 6           | 7
   breezy        | "Breezy"   | 5                   | 6              | 7           | 8
   gusty         | "Gusty"    | 10                  | 7              | 8           | 10

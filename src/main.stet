@@ -18,7 +18,7 @@ data Options {
   size: GridSize?,  // squares along each side
   seed: Int?,  // repeat a puzzle, given its --grade and --size too, or start a book from it
   answer: sheet.AnswerPlace?,  // where to show the answer, which is in the corner by default
-  title: cli.AnyText?,  // head every page with the festival's name (1 to 40 characters)
+  festival_name: cli.AnyText?,  // head every page with the festival's name (1 to 40 characters)
 
   // make a book of 1 to 24 puzzles, with answers at the back. LIST has grades, each with an
   // optional count and size, as in 3xcalm:5,breezy,2xstormy. For a favorite puzzle, end an entry
@@ -33,7 +33,7 @@ Options is cli.Cli {
   size as "-n --size",
   seed as "-s --seed",
   answer as "-a --answer",
-  title as "--title TEXT",
+  festival_name as "--title TEXT",
   book as "--book LIST",
   out as "-o --out"
 }
@@ -59,8 +59,8 @@ fn grade_and_side(wanted: Grade?, size: GridSize?) -> (Grade, Side) {
 
 fn wrong_option(message: LogLine) -> cli.Error { cli.invalid("kites", message) }
 
-fn festival_name(title: cli.AnyText?) -> Name? {
-  Name.read((try title).text()) else fail wrong_option(
+fn read_name(argument: cli.AnyText?) -> Name? {
+  Name.read((try argument).text()) else fail wrong_option(
     "--title takes 1 to 40 characters, not all spaces, and no control characters or others that SVG can't hold"
   )
 }
@@ -108,7 +108,7 @@ fn make_book(list: Str, options: Options, name: Name?) {
 
 fn run() {
   options = cli.read<Options>("kites", reject_repeats: true)
-  name = festival_name(options.title)
+  name = read_name(options.festival_name)
   if options.book is some(list) {
     make_book(list, options, name)
   } else {

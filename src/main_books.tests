@@ -22,7 +22,7 @@ fn expect_book(arguments: Str, first_page: Int, last_page: Int, contents: Str) {
   })
 }
 
-test "the saved pages are the book's, with its title" with scenarios {
+test "the saved pages are the book's, with the festival's name" with scenarios {
   expected = files_of(Book(book_list.parse("2xcalm:5"), 3, 7), Name.read("Kite Day"))
   with_tool(() => {
     expect run_command("--book 2xcalm:5 -s 3 --first-page 7 --title 'Kite Day' -o book").exit_code

@@ -9,7 +9,7 @@ import ./sheet
 
 // Returns the options that would make a sheet again, with the values that a reader finds on it.
 fn options_on(page: Str) -> List<(Text, Text)> {
-  level = Grade.all.first_where(level => page.contains(">{level.title}<")) else panic("no grade")
+  level = Grade.all.first_where(level => page.contains(">{level.label}<")) else panic("no grade")
   (before, some(after)) = page.cut_text(", seed ") else panic("no seed")
   size = before.words().last() else panic("no size")
   [("--grade", level.name), ("--size", size), ("--seed", after.cut('<').0)]
@@ -39,12 +39,12 @@ test "--answer changes the drawing and not the puzzle" with scenarios {
   })
 }
 
-test "--title heads a sheet, which keeps its own title" with scenarios {
-  (title, escaped) =
+test "--title heads a sheet, which keeps its own heading" with scenarios {
+  (name, escaped) =
     each(("Wind & Wings <Île de Ré>", "Wind &amp; Wings &lt;Île de Ré&gt;"), ("-Aloft-", "-Aloft-"))
 
   with_tool(() => {
-    page = run_command("-n 5 -s 3 --title '{title}'").stdout
+    page = run_command("-n 5 -s 3 --title '{name}'").stdout
     expect page.contains(">{escaped}</text>") and page.contains(">Untangle the Kite Strings</text>")
 
     // All that's below the head is as it would be without the name.

@@ -15,22 +15,23 @@ pub type AnswerPlace =
   | full    // on the puzzle's own grid
 
 pub fn draw(puzzle: Puzzle, seed: Int, answer: AnswerPlace, name: Name? = none) -> Text {
-  (main_grid, corner): (Html, Html) = match answer {
+  (main_grid, bottom_right): (Html, Html) = match answer {
     :corner => (board.unsolved(puzzle, layout.board_width), corner_key(puzzle))
     :hidden => (board.unsolved(puzzle, layout.board_width), "")
     :full => (board.solved(puzzle, layout.board_width), "")
   }
 
-  frame.around(puzzle_contents(puzzle, seed, name, main_grid, corner))
+  frame.around(puzzle_contents(puzzle, seed, name, main_grid, bottom_right))
 }
 
-// Draws what a single sheet has in common with a puzzle's page in a book.
+// Draws what a single sheet has in common with a puzzle's page in a book. At the bottom right,
+// a sheet may have its answer key, and a book has the puzzle's number.
 pub fn puzzle_contents(
   puzzle: Puzzle,
   seed: Int,
   name: Name?,
   main_grid: Html,
-  corner: Html,
+  bottom_right: Html,
 ) -> Html {
   instructions = [
     "Join each kite to its flyer with a string that goes up, down, left and right.",
@@ -38,11 +39,11 @@ pub fn puzzle_contents(
   ]
 
   """
-    {frame.head(name, frame.title, instructions)}
+    {frame.head(name, frame.puzzle_heading, instructions)}
     <g id="puzzle" transform="translate({layout.left} {layout.board_y})">{main_grid}</g>
     <g id="legend" transform="translate({layout.left} {layout.legend_y})">{legend(puzzle.answer.size)}</g>
     <g id="grade" transform="translate({layout.left} {layout.grade_y})">{grade_sign(puzzle)}</g>
-    {corner}
+    {bottom_right}
     <text x="{layout.left}" y="{layout.footer_y}" font-size="13">{puzzle.side} × {puzzle.side}, seed {seed}</text>
     """
 }
@@ -92,7 +93,7 @@ fn grade_sign(puzzle: Puzzle) -> Html {
     <path d="M4 8V76" stroke-width="3.5"/>
     <g transform="translate(4 12) rotate({droop})"><path d="M10-14L0 0L10 14" fill="none"/>{stripes}</g>
     </g>
-    <text x="100" y="26" font-size="28" font-weight="bold">{level.title}</text>
+    <text x="100" y="26" font-size="28" font-weight="bold">{level.label}</text>
     <text x="100" y="49" font-size="15">Grade {Int(level) + 1} of {Grade.all.size}: the strings take {detours}.</text>
     <text x="100" y="68" font-size="13">A detour is a step away from the flyer.</text>
     """

@@ -19,7 +19,7 @@ test "the sheet gives the grade, the detours, the size and the seed" {
 test "the windsock fills a stripe for each grade" {
   (level, stripes) = each((Grade.calm, 1), (Grade.breezy, 2), (Grade.gusty, 3), (Grade.stormy, 4))
   sign = grade_sign(maker.make(level.usual, level, 1))
-  expect sign.text().count("#ee5a24") == stripes and sign.text().contains(">{level.title}<")
+  expect sign.text().count("#ee5a24") == stripes and sign.text().contains(">{level.label}<")
 }
 
 test "the windsock hangs lower in a lighter wind, and is level in a storm" {

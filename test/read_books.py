@@ -58,13 +58,13 @@ def expected_puzzles(entries, seed):
     return sorted(chosen, key=lambda puzzle: (puzzle.detours, puzzle.side)), skipped
 
 
-def read_pages(folder, first_page, count, title):
+def read_pages(folder, first_page, count, name):
     page_numbers = range(first_page, first_page + count)
     assert sorted(os.listdir(folder)) == [f"page-{number:03}.svg" for number in page_numbers]
     pages = {n: ElementTree.parse(f"{folder}/page-{n:03}.svg").getroot() for n in page_numbers}
     for number, page in pages.items():
         assert (page.get("width"), page.get("height")) == ("148mm", "210mm")
-        assert words_in(page)[0] == title and words_in(page)[-1] == f"Page {number}"
+        assert words_in(page)[0] == name and words_in(page)[-1] == f"Page {number}"
     return pages
 
 
@@ -89,16 +89,16 @@ def read_answers(page):
     return answers
 
 
-def check_book(entries, seed, first_page, title):
+def check_book(entries, seed, first_page, name):
     """Returns how many repeats the book had to skip."""
     print(entries, seed, flush=True)
     folder = tempfile.mkdtemp(dir=".") + "/program/puzzles"
     contents = run(
-        "--book", entries, "--seed", seed, "--first-page", first_page, "--title", title, "--out", folder
+        "--book", entries, "--seed", seed, "--first-page", first_page, "--title", name, "--out", folder
     )
 
     puzzles, skipped = expected_puzzles(entries, seed)
-    pages = read_pages(folder, first_page, len(puzzles) + (len(puzzles) + 5) // 6, title)
+    pages = read_pages(folder, first_page, len(puzzles) + (len(puzzles) + 5) // 6, name)
     answers = {n: read_answers(page) for n, page in list(pages.items())[len(puzzles) :]}
     lines, labels = [], []
     for index, (grade, side, seed, detours, strings) in enumerate(puzzles):
@@ -126,18 +126,18 @@ def check_book(entries, seed, first_page, title):
     return skipped
 
 
-TITLE = "Wind & Wings <Île de Ré>"
-check_book("2xstormy,gusty:7,2xbreezy:8,2xbreezy:6,2xcalm,calm:7,gusty,breezy,calm:5", -3, 95, TITLE)
+NAME = "Wind & Wings <Île de Ré>"
+check_book("2xstormy,gusty:7,2xbreezy:8,2xbreezy:6,2xcalm,calm:7,gusty,breezy,calm:5", -3, 95, NAME)
 check_book("calm", 0, 1, " \"Kites'  ]]> &amp; \U0010feea ")
-assert check_book("4xcalm:5,breezy", 4766, 1, TITLE) == 2
-assert sum(check_book("24xcalm:5", seed, 1, TITLE) for seed in range(0, 1500, 100)) > 0
+assert check_book("4xcalm:5,breezy", 4766, 1, NAME) == 2
+assert sum(check_book("24xcalm:5", seed, 1, NAME) for seed in range(0, 1500, 100)) > 0
 
 # Favorites among the rest, and ones that the rest would repeat, by the same seed or turned.
-assert check_book("calm,calm@900,breezy@31,2xcalm,breezy:6,gusty@0,stormy@-7", 55, 12, TITLE) == 0
-assert check_book("calm@2027,3xcalm,calm@2029", 2027, 1, TITLE) == 2
-assert check_book("calm:5@4770,2xcalm:5,calm:5@4768", 4766, 1, TITLE) == 4
+assert check_book("calm,calm@900,breezy@31,2xcalm,breezy:6,gusty@0,stormy@-7", 55, 12, NAME) == 0
+assert check_book("calm@2027,3xcalm,calm@2029", 2027, 1, NAME) == 2
+assert check_book("calm:5@4770,2xcalm:5,calm:5@4768", 4766, 1, NAME) == 4
 with_favorites = ",".join(f"calm:5,calm:5@{seed}" for seed in range(12))
-assert sum(check_book(with_favorites, seed, 1, TITLE) for seed in range(0, 600, 100)) >= 12
+assert sum(check_book(with_favorites, seed, 1, NAME) for seed in range(0, 600, 100)) >= 12
 
 # The largest books, with the longest seeds, page numbers and title.
 check_book("24xstormy:10", LARGEST_SEED - 11, 900, "🪁" * 40)
