@@ -36,21 +36,33 @@ pub fn save(path: Path, pages: [Page]) {
   _lock = folder.lock()
   if folder.list_names().first() is some(first_name) { fail NotEmpty { first_name } }
 
-  for index, page in pages {
-    folder.save_new(name_of(page), page.svg) catch e {
-      // A save can fail after it has made its file. If the name was taken, that's someone else's.
-      remove(folder, if e.reason is :exists | :busy { pages[..index] } else { pages[..=index] })
-      fail e
-    }
-  }
-
-  // Pages can be removed while later ones are saved, as when `rm -r` is partway through the folder.
-  confirm_saved(folder, pages) catch e {
-    remove(folder, pages)
+  var our_files = List<Text>()
+  save_pages(folder, pages, edit our_files) catch e {
+    clean_up(folder, our_files)
     fail e
   }
 }
 
+// Adds the name of each file that it may have made to `our_files`, even if it then fails.
+fn save_pages(folder: io.Folder, pages: [Page], edit our_files: List<Text>) {
+  for page in pages {
+    folder.save_new(name_of(page), page.svg) catch e {
+      // A save can fail after it has made its file.
+      if not is_name_taken(e) { our_files.push(name_of(page)) }
+      fail e
+    }
+
+    our_files.push(name_of(page))
+  }
+
+  confirm_saved(folder, pages)
+}
+
+// Whether a save failed because the name is someone else's. An open folder doesn't wait for another
+// program that's partway through saving that name, and fails with :busy.
+fn is_name_taken(failure: io.Error) -> Bool { failure.reason is :exists | :busy }
+
+// Pages can be removed while later ones are saved, as when `rm -r` is partway through the folder.
 fn confirm_saved(folder: io.Folder, pages: [Page]) {
   names = folder.list_names()
   for page in pages {
@@ -58,9 +70,10 @@ fn confirm_saved(folder: io.Folder, pages: [Page]) {
   }
 }
 
-fn remove(folder: io.Folder, pages: [Page]) {
-  for page in pages {
-    folder.remove(name_of(page)) catch e { Log.line("kites: a page may be left: {e}") }
+// Removes as many of the files as it can, and only logs a failure, so that the save's is reported.
+fn clean_up(folder: io.Folder, names: [Text]) {
+  for name in names {
+    folder.remove(name) catch e { Log.line("kites: a page may be left: {e}") }
   }
 }
 
