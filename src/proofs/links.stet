@@ -148,6 +148,7 @@ pub proof fn sides_decide_routing(side: Side, pairs: [Pair], a: [KiteString], b:
   claim a == b
 
   prove every pair in 0..pairs.size { a[pair] == b[pair] } by {
+    // The first routing's string is the start of the second's.
     strings_start_alike(side, pairs, a, b, pair, a[pair].size - 1)
 
     // Each string is the start of the other, so they're the same.
